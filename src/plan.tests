@@ -1,0 +1,56 @@
+import ./fixtures { cross, march, plant, season_of }
+
+test "one shared day of flowering is enough, and none isn't" {
+  season = season_of(
+    [
+      plant("A", 1, 9, march(1, 10)),
+      plant("B", 1, 9, march(10, 20)),
+      plant("C", 1, 9, march(11, 20)),
+    ],
+    5,
+  )
+  var plan = Plan(season)
+  expect plan.add(cross(0, 1))
+  expect not plan.add(cross(0, 2))
+  expect season.days_for(cross(0, 1)) == march(10, 10)
+}
+
+test "a pair exactly at the limit is refused" {
+  season = season_of([plant("A", 1), plant("B", 1), plant("C", 1)], 5, related: [
+    (0, 1, 0.25),
+    (0, 2, 0.249999),
+  ])
+  var plan = Plan(season)
+  expect not plan.add(cross(0, 1))
+  expect plan.add(cross(0, 2))
+}
+
+test "a plant isn't paired with itself, even under a loose limit" {
+  var season = season_of([plant("A", 1)], 5)
+  season.limits.pair = 2
+  var plan = Plan(season)
+  expect not plan.add(cross(0, 0))
+}
+
+test "a flower is spent as mother or as father, and comes back when its cross is removed" {
+  season = season_of([plant("A", 1, flowers: 2), plant("B", 1), plant("C", 1), plant("D", 1)], 5)
+  var plan = Plan(season)
+  expect plan.add(cross(0, 1)) and plan.add(cross(2, 0))
+  expect not plan.add(cross(0, 3)) and not plan.add(cross(3, 0))
+  expect plan.remove(0) == cross(0, 1)
+  expect plan.add(cross(3, 0))
+}
+
+test "a reversed cross isn't a second cross" {
+  season = season_of([plant("A", 1), plant("B", 1)], 5)
+  var plan = Plan(season)
+  expect plan.add(cross(0, 1))
+  expect not plan.add(cross(0, 1)) and not plan.add(cross(1, 0))
+}
+
+test "a full list takes no more" {
+  season = season_of([plant("A", 1), plant("B", 1), plant("C", 1)], 1)
+  var plan = Plan(season)
+  expect plan.add(cross(0, 1))
+  expect not plan.add(cross(0, 2))
+}

@@ -1,0 +1,83 @@
+// A season's candidates, how they're related, and which two of them may be crossed.
+import time { Date }
+
+// A breeding value for fruit quality, on any scale where higher is better.
+pub type Score = Decimal(6)
+
+// Wright's additive relationship: 0.5 for full siblings, 0.25 for half siblings, and 1 for a plant
+// with itself. Inbreeding raises each of those.
+pub type Relatedness = Decimal(6) where 0 <= it <= 2
+
+// Both days are included.
+pub data Days { first: Date, last: Date } where first <= last
+
+pub data Plant { name: Text, score: Score, flowering: Days, flowers: Size }
+
+// The parents are positions in the season's plants.
+pub data Cross { mother: Size, father: Size }
+
+pub data Limits { crosses: Size, pair: Relatedness, overall: Relatedness }
+
+// `relatedness` has a row and a column for each plant.
+pub data Season { plants: List<Plant>, relatedness: List<List<Relatedness>>, limits: Limits }
+  where is_symmetric(relatedness, plants.size)
+
+pub fn is_symmetric(rows: [List<Relatedness>], size: Int) -> Bool {
+  rows.size == size and rows.all(row => row.size == size) and every a in 0..size {
+    every b in 0..size { rows[a][b] == rows[b][a] }
+  }
+}
+
+pub fn Days.has(self, day: Date) -> Bool { @first <= day <= @last }
+
+pub fn Days.shared_with(self, other: Days) -> Days? {
+  // Nobody is sent to pollinate on a day when one of the plants has no flowers.
+  claim every day: Date {
+    (result is some(days) and days.has(day)) == (@has(day) and other.has(day))
+  }
+
+  first = if @first < other.first { other.first } else { @first }
+  last = if @last < other.last { @last } else { other.last }
+  if first <= last { Days { first, last } } else { none }
+}
+
+pub fn Cross.has(self, plant: Int) -> Bool { @mother == plant or @father == plant }
+
+pub fn Cross.is_same_pair(self, other: Cross) -> Bool {
+  @mother == other.mother and @father == other.father
+    or @mother == other.father and @father == other.mother
+}
+
+// The plant that starts flowering later is the mother, so that the father's pollen is ready.
+pub fn Season.cross(self, a: Size, b: Size) -> Cross {
+  is_a_mother = (@plants[a].flowering.first, b) > (@plants[b].flowering.first, a)
+  if is_a_mother { Cross { mother: a, father: b } } else { Cross { mother: b, father: a } }
+}
+
+pub fn Season.days_for(self, cross: Cross) -> Days? {
+  @plants[cross.mother].flowering.shared_with(@plants[cross.father].flowering)
+}
+
+pub fn Season.relatedness_of(self, cross: Cross) -> Relatedness {
+  @relatedness[cross.mother][cross.father]
+}
+
+// The rules for one cross, in the spec's words. Only claims use this.
+pub spec fn is_sound(season: Season, cross: Cross) -> Bool {
+  cross.mother < season.plants.size
+    and cross.father < season.plants.size
+    and cross.mother != cross.father
+    and season.plants[cross.mother].flowering.first <= season.plants[cross.father].flowering.last
+    and season.plants[cross.father].flowering.first <= season.plants[cross.mother].flowering.last
+    and season.relatedness[cross.mother][cross.father] < season.limits.pair
+    and season.relatedness[cross.father][cross.mother] < season.limits.pair
+}
+
+pub fn Season.allows(self, cross: Cross) -> Bool {
+  require cross.mother < @plants.size and cross.father < @plants.size
+  claim result == is_sound(self, cross)
+
+  cross.mother != cross.father
+    and @relatedness_of(cross) < @limits.pair
+    and @days_for(cross) is not none
+}
