@@ -31,3 +31,50 @@ pub fn season_of(
 
   Season { plants, relatedness: rows, limits: Limits { crosses, pair: 0.25, overall } }
 }
+
+// A generated season that's small enough to try every list. Each number picks among a few values,
+// so that ties, clashes and shortages are common.
+pub data Sketch { plants: [PlantSketch; 6], related: [u8; 15], crosses: u8, overall: u8 }
+pub data PlantSketch { score: u8, flowers: u8, first_day: u8, days: u8 }
+
+pub fn Sketch.season(self) -> Season {
+  plants = List.filled_by(6, at => {
+    sketch = @plants[at]
+    first = 1 + Int(sketch.first_day) % 5
+    score = Score.units((Int(sketch.score) % 9 - 2) * 500_000)
+    plant("P{at}", score, (Int(sketch.flowers) + 1) % 4, march(first, first + Int(sketch.days) % 6))
+  })
+
+  var related = List<(Int, Int, Relatedness)>()
+  for a in 0..6 {
+    for b in 0..a {
+      related.push((a, b, Relatedness.units(Int(@related[related.size]) % 6 * 62_500)))
+    }
+  }
+
+  overall = Relatedness.units(200_000 + Int(@overall) % 8 * 50_000)
+  season_of(plants, 1 + Int(@crosses) % 5, related, overall)
+}
+
+// Returns every list that keeps the rules. It's written from the spec, and doesn't use Plan.
+pub fn every_list(season: Season) -> List<List<Cross>> {
+  var lists: List<List<Cross>> = [[]]
+  for a, mother in season.plants {
+    for b, father in season.plants[..a] {
+      overlap = mother.flowering.first.through(mother.flowering.last)
+        .any(day => father.flowering.first <= day <= father.flowering.last)
+      if not overlap or season.relatedness[a][b] >= season.limits.pair { continue }
+
+      longer = lists
+        .filter(
+          list => list.size < season.limits.crosses
+            and list.count(other => other.mother == a or other.father == a) < mother.flowers
+            and list.count(other => other.mother == b or other.father == b) < father.flowers
+        )
+        .map(list => list + [cross(a, b)])
+      lists.append(longer)
+    }
+  }
+
+  lists
+}

@@ -1,7 +1,11 @@
 // A crossing list that can't break the breeders' rules, whatever the search does with it.
 import ./season { Cross, Season, is_sound }
 
-pub type Plan { pub readonly season: read Season, pub readonly crosses: List<Cross> }
+pub type Plan {
+  pub readonly season: read Season,
+  pub readonly crosses: List<Cross>,
+  flowers_used: List<Int>,
+}
   // Paired plants flower together, and are under the relatedness limit.
   claim every cross in @crosses { is_sound(@season, cross) }
   // No plant is used more often than its flowers allow.
@@ -13,6 +17,8 @@ pub type Plan { pub readonly season: read Season, pub readonly crosses: List<Cro
     every j in 0..i { are_distinct(@crosses[i], @crosses[j]) }
   }
   claim @crosses.size <= @season.limits.crosses
+  claim @flowers_used.size == @season.plants.size
+  claim every plant, used in @flowers_used { used == times_used(@crosses, plant) }
 
 spec fn times_used(crosses: [Cross], plant: Int) -> Int {
   crosses.count(cross => cross.mother == plant or cross.father == plant)
@@ -22,12 +28,14 @@ spec fn are_distinct(a: Cross, b: Cross) -> Bool {
   a != b and a != Cross { mother: b.father, father: b.mother }
 }
 
-pub fn Plan.new(season: Season) -> Plan { Plan { season, crosses: [] } }
+pub fn Plan.new(season: Season) -> Plan {
+  Plan { season, crosses: [], flowers_used: List.filled(season.plants.size, 0) }
+}
 
 pub fn Plan.is_full(self) -> Bool { @crosses.size == @season.limits.crosses }
 
 pub fn Plan.has_spare_flower(self, plant: Size) -> Bool {
-  @crosses.count(cross => cross.has(plant)) < @season.plants[plant].flowers
+  @flowers_used[plant] < @season.plants[plant].flowers
 }
 
 // Adds the cross at the end, or returns false if that would break a rule.
@@ -43,17 +51,24 @@ pub fn Plan.add(edit self, cross: Cross) -> Bool {
       and every other in old @crosses { are_distinct(cross, other) })
 
   fits = not @is_full()
-    and @season.allows(cross)
     and @has_spare_flower(cross.mother)
     and @has_spare_flower(cross.father)
+    and @season.allows(cross)
     and not @crosses.any(other => other.is_same_pair(cross))
-  if fits { @crosses.push(cross) }
-  fits
+  if not fits { return false }
+
+  @crosses.push(cross)
+  @flowers_used[cross.mother] += 1
+  @flowers_used[cross.father] += 1
+  true
 }
 
 // The last cross moves into the gap.
 pub fn Plan.remove(edit self, at: Size) -> Cross {
   require at < @crosses.size
 
-  @crosses.swap_remove(at)
+  cross = @crosses.swap_remove(at)
+  @flowers_used[cross.mother] -= 1
+  @flowers_used[cross.father] -= 1
+  cross
 }

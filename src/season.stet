@@ -81,3 +81,22 @@ pub fn Season.allows(self, cross: Cross) -> Bool {
     and @relatedness_of(cross) < @limits.pair
     and @days_for(cross) is not none
 }
+
+// The sum of the parents' scores in millionths, which ranks crosses as their expected quality does.
+pub fn Season.merit(self, cross: Cross) -> i128 {
+  i128(@plants[cross.mother].score.units) + @plants[cross.father].score.units
+}
+
+// Returns each cross that could be made by itself, best first.
+pub fn Season.possible_crosses(self) -> List<Cross> {
+  var crosses = List<Cross>()
+  for a, plant in @plants {
+    for b in a + 1..@plants.size {
+      cross = @cross(a, b)
+      if plant.flowers > 0 and @plants[b].flowers > 0 and @allows(cross) { crosses.push(cross) }
+    }
+  }
+
+  crosses.sort_by(cross => -@merit(cross))
+  crosses
+}
