@@ -1,0 +1,76 @@
+// These tests run the real main, and the real Python module, on a simulated machine.
+import server/scenarios { CommandResult, run_command }
+
+const header = "name,mother,father,score,first_flower,last_flower,flowers\n"
+
+// Aka and Beni are full siblings, and Dai flowers too late for Aka.
+const garden = header + """
+  Old,,,,,,
+  Older,,,,,,
+  Aka,Old,Older,9,2027-03-01,2027-03-10,2
+  Beni,Old,Older,8.5,2027-03-02,2027-03-20,2
+  Chika,,,8,2027-03-05,2027-03-25,1
+  Dai,,,7,2027-03-15,2027-03-30,2
+  Emi,,,5,2027-03-08,2027-03-28,3
+  """
+
+fn with_plants(plants: Str, scene: fn()) {
+  scenarios.run(main, autostart: false, files: [("plants.csv", plants)], scene)
+}
+
+test "the list has the days on which each cross can be made" with scenarios {
+  with_plants(garden, () => {
+    expect run_command("plants.csv --crosses 2 --overall-limit 0.4") == CommandResult {
+      stdout: """
+        Crossing list
+        #  Mother  Father  From        To          Quality  Relatedness
+        1  Chika   Aka     2027-03-05  2027-03-10    8.500       0.0000
+        2  Dai     Beni    2027-03-15  2027-03-20    7.750       0.0000
+
+        """,
+    }
+  })
+}
+
+test "a list that falls short is printed with a warning" with scenarios {
+  with_plants(garden, () => {
+    short = run_command("plants.csv --crosses 9 --overall-limit 1")
+    expect short.exit_code == 1 and short.stdout.contains("\n5  ")
+    expect short.stderr
+      == "crosses: Found 5 of the 9 crosses wanted. Flowering dates, flowers and the pair limit left no room for more.\n"
+
+    related = run_command("plants.csv --crosses 1 --overall-limit 0.5")
+    expect related.exit_code == 1 and related.stdout.contains("\n1  Chika   Aka")
+    expect related.stderr
+      == "crosses: Found no list this long under the overall limit of 0.5. This one, at 0.5000, is the closest.\n"
+  })
+}
+
+test "a file with no candidates gives no crosses" with scenarios {
+  with_plants(header, () => {
+    result = run_command("plants.csv")
+    expect result.exit_code == 1 and result.stdout.starts_with("Crossing list\nNo crosses.\n")
+  })
+}
+
+test "a mistake in the file is reported, and no list is printed" with scenarios {
+  (rows, message) = each(
+    ("A,Z,,,,,", "line 2: the parent Z has no row of its own"),
+    ("A,B,,,,,\nB,A,,,,,", "a plant is its own ancestor: A > B > A"),
+  )
+  with_plants(header + rows, () => {
+    expect run_command("plants.csv")
+      == CommandResult { exit_code: 2, stderr: "crosses: {message}\n" }
+  })
+}
+
+test "a missing file or a wrong option is refused" with scenarios {
+  with_plants(garden, () => {
+    expect run_command("x.csv")
+      == CommandResult { exit_code: 2, stderr: "crosses: x.csv: no such file or folder\n" }
+    for option in ["--crosses 0", "--pair-limit 2.5", "--overall-limit=-0.1"] {
+      result = run_command("plants.csv {option}")
+      expect result.exit_code == 2 and result.stdout == ""
+    }
+  })
+}
