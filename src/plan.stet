@@ -72,3 +72,24 @@ pub fn Plan.remove(edit self, at: Size) -> Cross {
   @flowers_used[cross.father] -= 1
   cross
 }
+
+// Puts `fresh` in the place of `gone`. If that would break a rule, it returns false and keeps the
+// same crosses, perhaps in another order.
+pub fn Plan.exchange(edit self, gone: [Cross], fresh: [Cross]) -> Bool {
+  for cross in gone {
+    _ = @remove(@crosses.find(cross) else panic("that cross isn't listed"))
+  }
+
+  for added, cross in fresh {
+    if @add(cross) { continue }
+
+    for _ in 0..added { _ = @remove(@crosses.size - 1) }
+    for restored in gone {
+      if not @add(restored) { panic("it was in the list a moment ago") }
+    }
+
+    return false
+  }
+
+  true
+}

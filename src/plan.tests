@@ -54,3 +54,15 @@ test "a full list takes no more" {
   expect plan.add(cross(0, 1))
   expect not plan.add(cross(0, 2))
 }
+
+test "an exchange is made whole or not at all" {
+  season = season_of(List.filled_by(4, at => plant("P{at}", 1, flowers: 1)), 2, [(1, 3, 0.5)])
+  listed = [cross(0, 1), cross(2, 3)]
+  var plan = Plan(season)
+  for each_cross in listed { expect plan.add(each_cross) }
+
+  expect not plan.exchange(listed, [cross(0, 2), cross(1, 3)])
+  expect plan.crosses == listed
+  expect plan.exchange(listed, [cross(0, 3), cross(1, 2)])
+  expect plan.crosses == [cross(0, 3), cross(1, 2)]
+}
