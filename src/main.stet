@@ -1,11 +1,10 @@
 import cli
 import io
-import random
 import system
-import ./first_list { first_list }
 import ./old_module
 import ./plant_file
 import ./report
+import ./search
 import ./season { Limits, Relatedness, Season }
 
 // Chooses a season's strawberry crosses.
@@ -57,8 +56,7 @@ fn main() -> u8 {
     }
   }
 
-  var rng = random.new(1)  // A fixed seed, so that the same input gives the same list.
-  plan = first_list(season, season.possible_crosses(), edit rng)
+  plan = search.choose(season)
   shortfalls = report.shortfalls(plan)
   io.write_stdout(report.crossing_list(plan)) catch e {
     return stop(:broke, "output was lost: {e}")

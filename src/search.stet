@@ -1,0 +1,52 @@
+// Chooses the crosses, by exchanging parents and whole pairs in a first list.
+import random
+import ./draft { Draft, Exchange, partner_exchanges }
+import ./first_list { first_list }
+import ./plan { Plan }
+import ./season { Cross, Season }
+
+pub fn choose(season: Season) -> Plan {
+  var rng = random.new(1)  // A fixed seed, so that the same input gives the same list.
+  possible = season.possible_crosses()
+  var draft = Draft(first_list(season, possible, edit rng))
+  polish(edit draft, possible)
+  draft.plan
+}
+
+// Makes exchanges that improve the list until there's none left. `possible` is best first.
+fn polish(edit draft: Draft, possible: [Cross]) {
+  loop {
+    before = draft.totals
+    for cross in copy draft.plan.crosses { improve_cross(edit draft, cross, possible) }
+    improve_partners(edit draft)
+    if draft.totals == before { return }
+  }
+}
+
+fn improve_cross(edit draft: Draft, cross: Cross, possible: [Cross]) {
+  var current = cross
+  for fresh in possible {
+    // Under the overall limit, nothing makes up for a loss of quality.
+    is_worse = draft.plan.season.merit(fresh) < draft.plan.season.merit(current)
+    if is_worse and draft.excess(draft.totals) == 0 { return }
+    if make_if_better(edit draft, :cross(current, fresh)) { current = fresh }
+  }
+}
+
+fn improve_partners(edit draft: Draft) {
+  for i in 0..draft.plan.crosses.size {
+    for j in 0..i {
+      for exchange in partner_exchanges(
+        draft.plan.season,
+        draft.plan.crosses[i],
+        draft.plan.crosses[j],
+      ) {
+        if make_if_better(edit draft, exchange) { break }
+      }
+    }
+  }
+}
+
+fn make_if_better(edit draft: Draft, exchange: Exchange) -> Bool {
+  draft.prefers(draft.totals_after(exchange), draft.totals) and draft.make(exchange)
+}
