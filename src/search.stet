@@ -1,14 +1,16 @@
 // Chooses the crosses, by exchanging parents and whole pairs in a first list.
 import random
+import ./anneal { anneal }
 import ./draft { Draft, Exchange, partner_exchanges }
 import ./first_list { first_list }
 import ./plan { Plan }
 import ./season { Cross, Season }
 
-pub fn choose(season: Season) -> Plan {
+pub fn choose(season: Season, steps: Size = 2_000_000) -> Plan {
   var rng = random.new(1)  // A fixed seed, so that the same input gives the same list.
   possible = season.possible_crosses()
-  var draft = Draft(first_list(season, possible, edit rng))
+  start = Draft(first_list(season, possible, edit rng))
+  var draft = anneal(start, possible, steps, edit rng)
   polish(edit draft, possible)
   draft.plan
 }

@@ -28,12 +28,18 @@ test "the same parents are paired so that their seedlings are least inbred" {
   expect Set.of(choose(season).crosses) == Set.of([season.cross(0, 3), season.cross(1, 2)])
 }
 
-test "no list that differs by one cross is better" (sketch: Sketch) {
+test "even with no annealing, no list that differs by one cross is better" (sketch: Sketch) {
   season = sketch.season()
-  chosen = choose(season).crosses
+  chosen = choose(season, steps: 0).crosses
   for list in every_list(season) {
     if list.count(cross => not chosen.any(other => other.is_same_pair(cross))) <= 1 {
       expect rank(season, chosen) <= rank(season, list)
     }
   }
+}
+
+test "in a small season, the list is the best of all" (sketch: Sketch) {
+  season = sketch.season()
+  best = every_list(season).map(list => rank(season, list)).min()
+  expect rank(season, choose(season, steps: 20_000).crosses) == best
 }
