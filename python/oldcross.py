@@ -4,6 +4,7 @@ It's plain Python, and knows nothing of the command that calls it.
 """
 from array import array
 from graphlib import TopologicalSorter
+from itertools import combinations
 
 
 def relatedness(parents, names):
@@ -30,6 +31,28 @@ def relatedness(parents, names):
 
     wanted = [position[name] for name in names]
     return [[rows[a][b] for b in wanted] for a in wanted]
+
+
+def select(scores, related, count, pair_limit, diversity_limit):
+    """Pairs the highest-scoring plants until there are `count` pairs or the diversity limit is hit.
+
+    Returns pairs of positions in `scores`. It skips close relatives, but knows nothing of flowers
+    or dates. It stops at the first pair that would take a full list to the diversity limit, even
+    if the rest of that list added no shared ancestry.
+    """
+    budget = diversity_limit * (2 * count) ** 2
+    ranked = sorted(combinations(range(len(scores)), 2), key=lambda p: -scores[p[0]] - scores[p[1]])
+    pairs, parents, spent = [], [], 0
+    for a, b in ranked:
+        if related[a][b] >= pair_limit:
+            continue
+        for plant in (a, b):
+            spent += related[plant][plant] + 2 * sum(related[plant][other] for other in parents)
+            parents.append(plant)
+        if len(pairs) == count or spent >= budget:
+            break
+        pairs.append((a, b))
+    return pairs
 
 
 def _oldest_first(parents, names):

@@ -40,28 +40,34 @@ fn read_season(options: Options) -> Season {
   }
 }
 
-fn stop(exit: Exit, message: Str) -> u8 {
-  io.report(exit.code, "crosses: {system.unquoted_line(message)}")
+fn run(options: Options) -> Exit {
+  season = read_season(options)
+  old_list = old_module.old_list(season)
+  plan = search.choose(season)
+  io.write_stdout("{report.crossing_list(plan)}\n{report.comparison(plan, old_list)}") catch e {
+    return complain(:broke, "output was lost: {e}")
+  }
+
+  shortfalls = report.shortfalls(plan)
+  if shortfalls.is_empty() { :done } else { complain(:fell_short, shortfalls.join(" ")) }
+}
+
+fn complain(exit: Exit, message: Str) -> Exit {
+  Log.line("crosses: {system.unquoted_line(message)}")
+  exit
 }
 
 fn main() -> u8 {
   options = cli.read<Options>("crosses") catch e { return cli.report(e) }
-  season = read_season(options) catch e {
-    return match e {
-      io.Error(error) => stop(:bad_input, error.unquoted())
-      plant_file.Mistake(mistake) => stop(:bad_input, "{mistake}")
+  exit = run(options) catch e {
+    match e {
+      io.Error(error) => complain(:bad_input, error.unquoted())
+      plant_file.Mistake(mistake) => complain(:bad_input, "{mistake}")
       old_module.AncestryLoop(found) =>
-        stop(:bad_input, "a plant is its own ancestor: {found.names.join(" > ")}")
-      old_module.BadAnswer(_) => stop(:broke, "the Python module gave an impossible answer")
+        complain(:bad_input, "a plant is its own ancestor: {found.names.join(" > ")}")
+      old_module.BadAnswer(_) => complain(:broke, "the Python module gave an impossible answer")
     }
   }
 
-  plan = search.choose(season)
-  shortfalls = report.shortfalls(plan)
-  io.write_stdout(report.crossing_list(plan)) catch e {
-    return stop(:broke, "output was lost: {e}")
-  }
-
-  for sentence in shortfalls { _ = stop(:fell_short, sentence) }
-  if shortfalls.is_empty() { Exit.done.code } else { Exit.fell_short.code }
+  exit.code
 }

@@ -18,7 +18,7 @@ fn with_plants(plants: Str, scene: fn()) {
   scenarios.run(main, autostart: false, files: [("plants.csv", plants)], scene)
 }
 
-test "the list has the days on which each cross can be made" with scenarios {
+test "the list is printed with its days, and compared with the old one" with scenarios {
   with_plants(garden, () => {
     expect run_command("plants.csv --crosses 2 --overall-limit 0.4") == CommandResult {
       stdout: """
@@ -26,6 +26,15 @@ test "the list has the days on which each cross can be made" with scenarios {
         #  Mother  Father  From        To          Quality  Relatedness
         1  Chika   Aka     2027-03-05  2027-03-10    8.500       0.0000
         2  Dai     Beni    2027-03-15  2027-03-20    7.750       0.0000
+
+        Comparison                      Old list  New list
+        Crosses                                1         2
+        Expected quality                   8.500     8.125
+        Overall relatedness               0.5000    0.3125
+        Different parents                      2         4
+        Most crosses of one plant              1         1
+        Pairs never in flower together         0         0
+        Plants short of flowers                0         0
 
         """,
     }
@@ -72,5 +81,16 @@ test "a missing file or a wrong option is refused" with scenarios {
       result = run_command("plants.csv {option}")
       expect result.exit_code == 2 and result.stdout == ""
     }
+  })
+}
+
+test "the comparison shows where the old list couldn't have been made" with scenarios {
+  with_plants(garden, () => {
+    // The old list is Aka and Beni with Chika, who has one flower, and then Aka with Dai.
+    expect run_command("plants.csv --crosses 3 --overall-limit 1").stdout.ends_with("""
+      Pairs never in flower together         1         0
+      Plants short of flowers                1         0
+
+      """)
   })
 }

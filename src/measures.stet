@@ -9,6 +9,8 @@ pub data Measures {
   overall: Relatedness,
   parents: Int,
   most_uses: Int,
+  pairs_flowering_apart: Int,
+  plants_short_of_flowers: Int,
 }
 
 // Returns none for an empty list.
@@ -35,6 +37,8 @@ pub fn measure(season: Season, crosses: [Cross]) -> Measures? {
     overall: Relatedness.units(Int(ancestry / (places * places))),
     parents: uses.size,
     most_uses,
+    pairs_flowering_apart: crosses.count(cross => season.days_for(cross) is none),
+    plants_short_of_flowers: uses.count((plant, times) => times > season.plants[plant].flowers),
   }
 }
 

@@ -14,3 +14,13 @@ def relatedness(family_tree, names):
     except CycleError as error:
         raise AncestryLoop(error.args[1]) from error
     return [[int(value * MILLION) for value in row] for row in rows]
+
+
+def select(scores, related, count, pair_limit, overall_limit):
+    return oldcross.select(
+        scores,
+        [[value / MILLION for value in row] for row in related],
+        count,
+        pair_limit / MILLION,
+        overall_limit / MILLION,
+    )

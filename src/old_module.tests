@@ -1,4 +1,6 @@
 // These tests call the real Python module, unless they set its answer.
+import ./fixtures { cross, march, plant, season_of }
+import ./season { Score }
 
 fn lineage(name: Str, mother: Str? = none, father: Str? = none) -> Lineage {
   Lineage { name, mother, father }
@@ -80,4 +82,25 @@ test "an answer that can't be a table of relatedness is refused" {
   ]
   OldModule.relatedness.answer_next(answers[each(0..4)])
   expect relatedness([lineage("A"), lineage("B")], ["A", "B"]) fails BadAnswer {}
+}
+
+fn champion_and_others(crosses: Size, overall: Relatedness) -> Season {
+  champion = plant("champion", 20, flowers: 1, flowering: march(1, 1))
+  others = List.filled_by(4, at => plant("P{at}", Score.units(9 - at), flowering: march(2, 9)))
+  season_of([champion] + others, crosses, [(0, 1, 0.25)], overall)
+}
+
+test "the old list keeps crossing the champion, whatever its flowers, but not with a relative" {
+  expect old_list(champion_and_others(3, 2)) == [cross(2, 0), cross(3, 0), cross(4, 0)]
+}
+
+test "the old list stops at the diversity limit" {
+  // Its third cross would make the overall relatedness 12/36.
+  expect old_list(champion_and_others(3, 0.333333)).size == 2
+  expect old_list(champion_and_others(3, 0.333334)).size == 3
+}
+
+test "an old list with a plant that doesn't exist is refused" {
+  OldModule.select.answer_next([(0, 5)])
+  expect old_list(champion_and_others(3, 2)) fails BadAnswer {}
 }
