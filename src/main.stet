@@ -5,7 +5,7 @@ import ./old_module
 import ./plant_file
 import ./report
 import ./search
-import ./season { Limits, Relatedness, Season }
+import ./season { CrossCount, Limits, Relatedness, Season }
 
 // Chooses a season's strawberry crosses.
 data Options {
@@ -14,8 +14,6 @@ data Options {
   pair_limit: Relatedness = 0.25,     // two paired plants are less related than this
   overall_limit: Relatedness = 0.25,  // all the parents together should be less related than this
 }
-
-type CrossCount = Size where it >= 1
 
 Options is cli.Cli { plants as "PLANTS" }
 

@@ -16,7 +16,9 @@ pub data Plant { name: Text, score: Score, flowering: Days, flowers: Size }
 // The parents are positions in the season's plants.
 pub data Cross { mother: Size, father: Size }
 
-pub data Limits { crosses: Size, pair: Relatedness, overall: Relatedness }
+pub type CrossCount = Int where it >= 1
+
+pub data Limits { crosses: CrossCount, pair: Relatedness, overall: Relatedness }
 
 // `relatedness` has a row and a column for each plant.
 pub data Season { plants: List<Plant>, relatedness: List<List<Relatedness>>, limits: Limits }
