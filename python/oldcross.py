@@ -3,6 +3,7 @@
 It's plain Python, and knows nothing of the command that calls it.
 """
 from array import array
+from collections import Counter
 from graphlib import TopologicalSorter
 from itertools import combinations
 
@@ -42,13 +43,14 @@ def select(scores, related, count, pair_limit, diversity_limit):
     """
     budget = diversity_limit * (2 * count) ** 2
     ranked = sorted(combinations(range(len(scores)), 2), key=lambda p: -scores[p[0]] - scores[p[1]])
-    pairs, parents, spent = [], [], 0
+    pairs, uses, spent = [], Counter(), 0
     for a, b in ranked:
         if related[a][b] >= pair_limit:
             continue
         for plant in (a, b):
-            spent += related[plant][plant] + 2 * sum(related[plant][other] for other in parents)
-            parents.append(plant)
+            row = related[plant]
+            spent += row[plant] + 2 * sum(times * row[other] for other, times in uses.items())
+            uses[plant] += 1
         if len(pairs) == count or spent >= budget:
             break
         pairs.append((a, b))

@@ -31,8 +31,15 @@ fn improve_cross(edit draft: Draft, cross: Cross, possible: [Cross]) {
     // Under the overall limit, nothing makes up for a loss of quality.
     is_worse = draft.plan.season.merit(fresh) < draft.plan.season.merit(current)
     if is_worse and draft.excess(draft.totals) == 0 { return }
+    if not has_flowers_for(draft.plan, current, fresh) { continue }
     if make_if_better(edit draft, :cross(current, fresh)) { current = fresh }
   }
+}
+
+// The plan would refuse the exchange anyway, but this is much quicker, and the best plants are
+// usually spent.
+fn has_flowers_for(plan: Plan, gone: Cross, fresh: Cross) -> Bool {
+  [fresh.mother, fresh.father].all(plant => gone.has(plant) or plan.has_spare_flower(plant))
 }
 
 fn improve_partners(edit draft: Draft) {
