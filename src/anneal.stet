@@ -36,7 +36,9 @@ pub fn anneal(take start: Draft, possible: [Cross], steps: Size, edit rng: rando
     after = draft.totals_after(exchange)
     loss = F64(draft.totals.merit - after.merit) / gap
       + price * F64(after.ancestry - draft.totals.ancestry) / ancestry_unit
-    if loss > 0.0 and not rng.chance((-loss / temperature).exp()) { continue }
+
+    // A high price would freeze the search, so the temperature rises with it.
+    if loss > 0.0 and not rng.chance((-loss / (temperature * (1.0 + price))).exp()) { continue }
     if draft.make(exchange) and draft.prefers(draft.totals, best.totals) { best = draft }
   }
 

@@ -1,4 +1,5 @@
-import ./fixtures { Sketch, every_list, plant, season_of }
+import arrays
+import ./fixtures { PlantSketch, Sketch, every_list, march, plant, season_of }
 import ./season { Relatedness }
 
 // Orders lists from best to worst, in the slow and obvious way.
@@ -42,4 +43,59 @@ test "in a small season, the list is the best of all" (sketch: Sketch) {
   season = sketch.season()
   best = every_list(season).map(list => rank(season, list)).min()
   expect rank(season, choose(season, steps: 20_000).crosses) == best
+}
+
+test "a list that's over the overall limit doesn't get stuck short of the least related" {
+  season = season_of(
+    [
+      plant("P0", 1, 3, march(5, 5)),
+      plant("P1", -1, 3, march(2, 5)),
+      plant("P2", 1, 3, march(2, 7)),
+      plant("P3", -0.5, 1, march(1, 1)),
+      plant("P4", 2, 3, march(2, 7)),
+      plant("P5", -1, 2, march(5, 6)),
+    ],
+    2,
+    [
+      (2, 0, 0.3125),
+      (2, 1, 0.3125),
+      (3, 0, 0.25),
+      (4, 0, 0.0625),
+      (4, 1, 0.3125),
+      (4, 2, 0.125),
+      (4, 3, 0.1875),
+      (5, 0, 0.0625),
+      (5, 1, 0.3125),
+      (5, 2, 0.25),
+      (5, 4, 0.0625),
+    ],
+    overall: 0.2,
+  )
+  expect rank(season, choose(season, steps: 20_000).crosses).1 == 5_625_000
+}
+
+// A search of 20,000 steps misses this one, so it runs at full length.
+test "of two far-apart lists of the same quality, the less related one is found" {
+  picks: [(u8, u8, u8, u8); 6] = [
+    (206, 29, 156, 196),
+    (198, 200, 82, 43),
+    (126, 4, 218, 45),
+    (19, 121, 167, 116),
+    (247, 38, 74, 209),
+    (209, 37, 97, 39),
+  ]
+  season = Sketch {
+    plants: arrays.map(picks, ((score, flowers, first_day, days)) => PlantSketch {
+      score,
+      flowers,
+      first_day,
+      days,
+    }),
+    related: [132, 119, 197, 171, 64, 192, 114, 225, 221, 26, 102, 156, 215, 185, 129],
+    crosses: 134,
+    overall: 28,
+  }.season()
+
+  expect rank(season, choose(season).crosses)
+    == every_list(season).map(list => rank(season, list)).min()
 }
