@@ -20,3 +20,21 @@
 5. The list never has more crosses than we asked for, and says so when it has fewer or is over the
    overall limit.
 6. The old list and the new one are measured in the same way.
+
+## Other rules
+- The search wants the most crosses, then to be under the overall limit (or as near as it can),
+  then the highest quality, then the lowest overall relatedness, and last the least related pairs.
+- Both limits are strict: a value equal to a limit is over it.
+- One shared day of flowering is enough, and both the first and last day count. Pollen isn't stored.
+- The plant that starts flowering later is the mother, or the higher-scoring one if they start
+  together.
+- The list is in order of the first day on which each cross can be made.
+- The same plants and options give the same list, whatever the order of the rows.
+- Names that differ only in case or surrounding spaces are the same plant. Two rows for one plant
+  are refused, and so is a plant that's its own ancestor.
+- An unknown parent counts as unrelated to every other plant.
+- A candidate with 0 flowers is never in the new list, but may be in the old one.
+- Scores are rounded to six decimal places. Relatedness is rounded down, to six places for choosing
+  and four for printing.
+- The stand-in for the old module keeps the pair limit, and ignores dates and flowers. It stops at
+  the first cross that would take a list of the wanted length to the overall limit.
