@@ -1,4 +1,3 @@
-import arrays
 import ./fixtures { PlantSketch, Sketch, every_list, march, plant, season_of }
 import ./season { Relatedness }
 
@@ -76,21 +75,15 @@ test "a list that's over the overall limit doesn't get stuck short of the least 
 
 // A search of 20,000 steps misses this one, so it runs at full length.
 test "of two far-apart lists of the same quality, the less related one is found" {
-  picks: [(u8, u8, u8, u8); 6] = [
-    (206, 29, 156, 196),
-    (198, 200, 82, 43),
-    (126, 4, 218, 45),
-    (19, 121, 167, 116),
-    (247, 38, 74, 209),
-    (209, 37, 97, 39),
-  ]
   season = Sketch {
-    plants: arrays.map(picks, ((score, flowers, first_day, days)) => PlantSketch {
-      score,
-      flowers,
-      first_day,
-      days,
-    }),
+    plants: [
+      PlantSketch { score: 206, flowers: 29, first_day: 156, days: 196 },
+      PlantSketch { score: 198, flowers: 200, first_day: 82, days: 43 },
+      PlantSketch { score: 126, flowers: 4, first_day: 218, days: 45 },
+      PlantSketch { score: 19, flowers: 121, first_day: 167, days: 116 },
+      PlantSketch { score: 247, flowers: 38, first_day: 74, days: 209 },
+      PlantSketch { score: 209, flowers: 37, first_day: 97, days: 39 },
+    ],
     related: [132, 119, 197, 171, 64, 192, 114, 225, 221, 26, 102, 156, 215, 185, 129],
     crosses: 134,
     overall: 28,
