@@ -14,6 +14,19 @@ const garden = header + """
   Emi,,,5,2027-03-08,2027-03-28,3
   """
 
+// Aka and Beni are first cousins, related by 0.125. Aka and Ane are full siblings, related by 0.5.
+const cousins = header + """
+  Grandmother,,,,,,
+  Grandfather,,,,,,
+  Sister,Grandmother,Grandfather,,,,
+  Brother,Grandmother,Grandfather,,,,
+  Outsider,,,,,,
+  Aka,Sister,Outsider,9,2027-03-01,2027-03-20,1
+  Ane,Sister,Outsider,8,2027-03-01,2027-03-20,1
+  Beni,,Brother,7,2027-03-01,2027-03-20,1
+  Emi,,,1,2027-03-01,2027-03-20,1
+  """
+
 fn with_plants(plants: Str, scene: fn()) {
   scenarios.run(main, autostart: false, files: [("plants.csv", plants)], scene)
 }
@@ -38,6 +51,31 @@ test "the list is printed with its days, and compared with the old one" with sce
 
         """,
     }
+  })
+}
+
+test "both lists keep the pair limit that was asked for, and no other" with scenarios {
+  (limit, father, quality, relatedness) = each(
+    ("0.000001", "Emi", "5.000", "0.0000"),
+    ("0.125", "Emi", "5.000", "0.0000"),
+    ("0.125001", "Beni", "8.000", "0.1250"),
+    ("0.5", "Beni", "8.000", "0.1250"),
+    ("0.500001", "Ane", "8.500", "0.5000"),
+  )
+  with_plants(cousins, () => {
+    result = run_command("plants.csv --crosses 1 --overall-limit 1 --pair-limit {limit}")
+    lines = result.stdout.lines().map(line => line.words().list().join(" "))
+    expect result.exit_code == 0
+    expect lines[2] == "1 Aka {father} 2027-03-01 2027-03-20 {quality} {relatedness}"
+    expect lines[6] == "Expected quality {quality} {quality}"
+  })
+}
+
+test "a pair limit of 0 leaves both lists empty" with scenarios {
+  with_plants(cousins, () => {
+    result = run_command("plants.csv --pair-limit 0")
+    expect result.exit_code == 1
+    expect result.stdout.lines()[4].words().list() == ["Crosses", "0", "0"]
   })
 }
 

@@ -11,17 +11,19 @@ sys.dont_write_bytecode = True
 from nursery import plants_csv
 
 
-def run(text, crosses, overall_limit):
+def run(text, crosses, overall_limit, pair_limit=None):
     with open("plants.csv", "w") as file:
         file.write(text)
     options = ["--crosses", str(crosses), "--overall-limit", str(overall_limit)]
+    if pair_limit is not None:
+        options += ["--pair-limit", str(pair_limit)]
     return subprocess.run(
         [os.environ["PROGRAM"], "plants.csv", *options], capture_output=True, text=True, timeout=120
     )
 
 
-def check(text, crosses, overall_limit, exit_code):
-    result = run(text, crosses, overall_limit)
+def check(text, crosses, overall_limit, exit_code, pair_limit=None):
+    result = run(text, crosses, overall_limit, pair_limit)
     assert result.returncode == exit_code, result
     plants = {row["name"]: row for row in csv.DictReader(text.splitlines())}
     age = {name: at for at, name in enumerate(plants)}
@@ -44,7 +46,7 @@ def check(text, crosses, overall_limit, exit_code):
         assert last == min(plants[name]["last_flower"] for name in (mother, father))
         assert first <= last and mother != father
         assert 0 <= related(mother, father) - float(shown) < 1e-4
-        assert related(mother, father) < 0.25
+        assert related(mother, father) < (0.25 if pair_limit is None else pair_limit)
 
     parents = [name for row in rows for name in row[1:3]]
     assert all(uses <= int(plants[name]["flowers"]) for name, uses in Counter(parents).items())
@@ -64,6 +66,11 @@ small = plants_csv(1, founders=12, generations=2, per_generation=24, candidates=
 printed = check(small, 36, 0.25, exit_code=0)
 check(small, 36, 0.12, exit_code=1)
 check(small, 2**56, 0.5, exit_code=1)
+
+# Without first cousins, only 32 crosses can be made.
+check(small, 32, 0.25, exit_code=0, pair_limit=0.125)
+check(small, 33, 0.25, exit_code=1, pair_limit=0.125)
+assert check(small, 36, 0.25, exit_code=0, pair_limit=0.6) != printed
 
 # The order of the rows makes no difference.
 header, *lines = small.splitlines()
