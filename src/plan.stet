@@ -28,6 +28,40 @@ spec fn are_distinct(a: Cross, b: Cross) -> Bool {
   a != b and a != Cross { mother: b.father, father: b.mother }
 }
 
+// The breeders' rules again, for a list that isn't in a Plan.
+pub spec fn keeps_rules(season: Season, crosses: [Cross]) -> Bool {
+  crosses.size <= season.limits.crosses
+    and (every cross in crosses { is_sound(season, cross) })
+    and (every plant in 0..season.plants.size {
+      times_used(crosses, plant) <= season.plants[plant].flowers
+    })
+    and every i in 0..crosses.size {
+      every j in 0..i { are_distinct(crosses[i], crosses[j]) }
+    }
+}
+
+pub proof fn rules_ignore_order(season: Season, a: [Cross], b: [Cross]) {
+  require is_permutation(a, b)
+  claim if keeps_rules(season, a) { keeps_rules(season, b) }
+
+  permutation_all_pairs(a, b, (x, y) => are_distinct(x, y))
+}
+
+// A list that keeps the rules can be built a cross at a time.
+proof fn each_cross_fits(season: Season, crosses: [Cross], at: Int) {
+  require 0 <= at < crosses.size
+
+  spec cross = crosses[at]
+  claim if keeps_rules(season, crosses) {
+    is_sound(season, cross)
+      and times_used(crosses[..at], cross.mother) < season.plants[cross.mother].flowers
+      and times_used(crosses[..at], cross.father) < season.plants[cross.father].flowers
+      and every other in crosses[..at] { are_distinct(cross, other) }
+  }
+
+  prove crosses == crosses[..at] + [cross] + crosses[at + 1..]
+}
+
 pub fn Plan.new(season: Season) -> Plan {
   Plan { season, crosses: [], flowers_used: List.filled(season.plants.size, 0) }
 }
@@ -66,6 +100,8 @@ pub fn Plan.add(edit self, cross: Cross) -> Bool {
 // The last cross moves into the gap.
 pub fn Plan.remove(edit self, at: Size) -> Cross {
   require at < @crosses.size
+  claim result == (old @crosses)[at]
+  claim @crosses == (old @crosses).swap_removed(at)
 
   cross = @crosses.swap_remove(at)
   @flowers_used[cross.mother] -= 1
@@ -76,15 +112,51 @@ pub fn Plan.remove(edit self, at: Size) -> Cross {
 // Puts `fresh` in the place of `gone`. If that would break a rule, it returns false and keeps the
 // same crosses, perhaps in another order.
 pub fn Plan.exchange(edit self, gone: [Cross], fresh: [Cross]) -> Bool {
-  for cross in gone {
+  claim identical(@season, old @season)
+  claim @crosses.size == old @crosses.size + if result { fresh.size - gone.size } else { 0 }
+  claim if result {
+    is_permutation(@crosses + gone, old @crosses + fresh)
+  } else {
+    is_permutation(@crosses, old @crosses)
+  }
+
+  // An exchange is refused only if the list that it would leave breaks a rule.
+  claim result
+    or not keeps_rules(@season, (old @crosses).filter(cross => not gone.has(cross)) + fresh)
+
+  for removed, cross in gone {
+    invariant is_permutation(@crosses + gone[..removed], old @crosses)
+
     _ = @remove(@crosses.find(cross) else panic("that cross isn't listed"))
   }
 
-  for added, cross in fresh {
-    if @add(cross) { continue }
+  spec kept = @crosses
+  spec kept_in_order = (old @crosses).filter(cross => not gone.has(cross))
+  proof rules_ignore_order(@season, old @crosses, kept + gone)
+  prove every cross in kept { not gone.has(cross) }
+  prove is_permutation(kept_in_order, kept) by {
+    permutation_filter(old @crosses, kept + gone, cross => not gone.has(cross))
+  }
 
-    for _ in 0..added { _ = @remove(@crosses.size - 1) }
-    for restored in gone {
+  proof rules_ignore_order(@season, kept_in_order + fresh, kept + fresh)
+
+  for added, cross in fresh {
+    invariant @crosses == kept + fresh[..added]
+
+    if @add(cross) { continue }
+    prove (kept + fresh)[..@crosses.size] == @crosses
+    proof each_cross_fits(@season, kept + fresh, @crosses.size)
+    prove not keeps_rules(@season, kept + fresh)
+
+    for undone in 0..added {
+      invariant @crosses == kept + fresh[..added - undone]
+
+      _ = @remove(@crosses.size - 1)
+    }
+
+    for at, restored in gone {
+      invariant @crosses == kept + gone[..at]
+
       if not @add(restored) { panic("it was in the list a moment ago") }
     }
 
