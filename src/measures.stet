@@ -13,8 +13,57 @@ pub data Measures {
   plants_short_of_flowers: Int,
 }
 
+// The figures as README.md defines them, for claims. They're in millionths, and a plant that isn't
+// in the season counts as 0.
+pub spec fn score_of(season: Season, plant: Int) -> Int {
+  if 0 <= plant < season.plants.size { season.plants[plant].score.units } else { 0 }
+}
+
+pub spec fn related(season: Season, a: Int, b: Int) -> Int {
+  if 0 <= a < season.plants.size and 0 <= b < season.plants.size {
+    season.relatedness[a][b].units
+  } else {
+    0
+  }
+}
+
+pub spec fn total_merit(season: Season, crosses: [Cross]) -> Int {
+  crosses.sum(cross => score_of(season, cross.mother) + score_of(season, cross.father))
+}
+
+// One plant's relatedness to all the parents in a list.
+pub spec fn total_kin(season: Season, crosses: [Cross], plant: Int) -> Int {
+  crosses.sum(cross => related(season, plant, cross.mother) + related(season, plant, cross.father))
+}
+
+// The relatedness of every two parents in a list.
+pub spec fn total_ancestry(season: Season, crosses: [Cross]) -> Int {
+  crosses.sum(
+    cross => total_kin(season, crosses, cross.mother) + total_kin(season, crosses, cross.father)
+  )
+}
+
+// The exact mean, with no rounding, is at or over the overall limit.
+pub spec fn is_too_related(season: Season, crosses: [Cross]) -> Bool {
+  places = 2 * crosses.size
+  places > 0 and total_ancestry(season, crosses) >= places * places * season.limits.overall.units
+}
+
 // Returns none for an empty list.
 pub fn measure(season: Season, crosses: [Cross]) -> Measures? {
+  require season.has_parents_of(crosses)
+  claim (result is none) == crosses.is_empty()
+  claim if result is some(measures) {
+    measures.quality.units == total_merit(season, crosses) / (2 * crosses.size)
+      and measures.overall.units
+        == total_ancestry(season, crosses) / (4 * crosses.size * crosses.size)
+  }
+
+  // Rounding never hides that a list is over the limit, or puts one over it.
+  claim if result is some(measures) {
+    (measures.overall >= season.limits.overall) == is_too_related(season, crosses)
+  }
+
   var uses = Map<Size, Int>()
   for cross in crosses {
     uses.increment(cross.mother)
@@ -22,14 +71,9 @@ pub fn measure(season: Season, crosses: [Cross]) -> Measures? {
   }
 
   most_uses = try uses.values().max()
-  var merit: i128 = 0, ancestry: i128 = 0
-  for a, uses_of_a in uses {
-    merit += i128(uses_of_a) * season.plants[a].score.units
-    for b, uses_of_b in uses {
-      ancestry += i128(uses_of_a) * uses_of_b * season.relatedness[a][b].units
-    }
-  }
-
+  merit = crosses.sum(cross => season.merit(cross))
+  ancestry = ancestry_of(season, crosses)
+  prove merit == total_merit(season, crosses)
   places = i128(2 * crosses.size)
   Measures {
     quality: Score.units(Int(merit / places)),
@@ -40,6 +84,20 @@ pub fn measure(season: Season, crosses: [Cross]) -> Measures? {
     pairs_flowering_apart: crosses.count(cross => season.days_for(cross) is none),
     plants_short_of_flowers: uses.count((plant, times) => times > season.plants[plant].flowers),
   }
+}
+
+fn ancestry_of(season: Season, crosses: [Cross]) -> i128 {
+  require season.has_parents_of(crosses)
+  claim result == total_ancestry(season, crosses) and result >= 0
+
+  kin = season.relatedness.map(
+    row => crosses.sum(cross => row[cross.mother].units + row[cross.father].units)
+  )
+  prove every plant in 0..season.plants.size {
+    kin[plant] == total_kin(season, crosses, plant) and kin[plant] >= 0
+  }
+
+  crosses.sum(cross => i128(kin[cross.mother]) + kin[cross.father])
 }
 
 pub fn quality_of(season: Season, cross: Cross) -> Score {

@@ -56,6 +56,10 @@ pub fn Season.cross(self, a: Size, b: Size) -> Cross {
   if is_a_mother { Cross { mother: a, father: b } } else { Cross { mother: b, father: a } }
 }
 
+pub fn Season.has_parents_of(self, crosses: [Cross]) -> Bool {
+  crosses.all(cross => cross.mother < @plants.size and cross.father < @plants.size)
+}
+
 pub fn Season.days_for(self, cross: Cross) -> Days? {
   @plants[cross.mother].flowering.shared_with(@plants[cross.father].flowering)
 }
