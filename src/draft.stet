@@ -1,4 +1,7 @@
 // A plan with running totals, so that an exchange can be judged without adding the list up again.
+part proofs/draft
+
+import ./measures { is_too_related, related, score_of, total_ancestry, total_kin, total_merit }
 import ./plan { Plan }
 import ./season { Cross, Season }
 
@@ -18,14 +21,63 @@ pub type Draft {
   // The most ancestry that's under the overall limit. No exchange changes the list's length.
   allowance: i128,
 }
+  // The running totals never drift from the list.
+  claim @totals.merit == total_merit(@plan.season, @plan.crosses)
+  claim @totals.ancestry == total_ancestry(@plan.season, @plan.crosses)
+  claim @totals.within_pairs == total_within_pairs(@plan.season, @plan.crosses)
+  claim @kin.size == @plan.season.plants.size
+  claim every plant, kin in @kin { kin == total_kin(@plan.season, @plan.crosses, plant) }
+  claim @allowance
+    == 4 * @plan.crosses.size * @plan.crosses.size * @plan.season.limits.overall.units - 1
+
+spec fn total_within_pairs(season: Season, crosses: [Cross]) -> Int {
+  crosses.sum(cross => related(season, cross.mother, cross.father))
+}
+
+spec fn ancestry_gained(season: Season, crosses: [Cross], gone: Cross, fresh: Cross) -> Int {
+  2 * (
+    cross_kin(season, crosses, fresh) - cross_kin(season, crosses, gone)
+      - cross_kin(season, [fresh], gone)
+  )
+    + cross_kin(season, [gone], gone)
+    + cross_kin(season, [fresh], fresh)
+}
+
+spec fn cross_kin(season: Season, crosses: [Cross], cross: Cross) -> Int {
+  total_kin(season, crosses, cross.mother) + total_kin(season, crosses, cross.father)
+}
+
+// An exchange of partners brings in no other plant.
+pub spec fn is_well_formed(exchange: Exchange) -> Bool {
+  :partners(gone, fresh) = exchange else return true
+  is_permutation(parents_of(gone), parents_of(fresh))
+}
+
+spec fn parents_of(two: [Cross; 2]) -> [Int] {
+  [two[0].mother, two[0].father, two[1].mother, two[1].father]
+}
 
 pub fn Draft.new(take plan: Plan) -> Draft {
+  claim identical(result.plan, old plan)
+
   season = plan.season
   var kin = List.filled(season.plants.size, 0)
-  for cross in plan.crosses { add_kin(edit kin, season, cross, 1) }
+  for at, cross in plan.crosses {
+    invariant kin.size == season.plants.size
+    invariant every plant, total in kin { total == total_kin(season, plan.crosses[..at], plant) }
+
+    add_kin(edit kin, season, cross, 1)
+  }
 
   var totals = Totals { merit: 0, ancestry: 0, within_pairs: 0 }
-  for cross in plan.crosses {
+  for at, cross in plan.crosses {
+    invariant totals.merit == total_merit(season, plan.crosses[..at])
+    invariant totals.within_pairs == total_within_pairs(season, plan.crosses[..at])
+    invariant totals.ancestry == plan.crosses[..at].sum(
+      done => total_kin(season, plan.crosses, done.mother)
+        + total_kin(season, plan.crosses, done.father)
+    )
+
     totals.merit += season.merit(cross)
     totals.ancestry += kin[cross.mother] + kin[cross.father]
     totals.within_pairs += season.relatedness_of(cross).units
@@ -37,7 +89,14 @@ pub fn Draft.new(take plan: Plan) -> Draft {
 }
 
 // How far these totals are over the overall limit, or 0 if they're under it.
-pub fn Draft.excess(self, totals: Totals) -> i128 { max(totals.ancestry - @allowance, 0) }
+pub fn Draft.excess(self, totals: Totals) -> i128 {
+  // The search aims for the same limit that the warning is about.
+  claim if totals == @totals and not @plan.crosses.is_empty() {
+    (result > 0) == is_too_related(@plan.season, @plan.crosses)
+  }
+
+  max(totals.ancestry - @allowance, 0)
+}
 
 // Getting under the overall limit comes first, then quality, and then less shared ancestry.
 pub fn Draft.prefers(self, a: Totals, b: Totals) -> Bool {
@@ -46,6 +105,19 @@ pub fn Draft.prefers(self, a: Totals, b: Totals) -> Bool {
 }
 
 pub fn Draft.totals_after(self, exchange: Exchange) -> Totals {
+  claim match exchange {
+    :cross(gone, fresh) => result.merit - @totals.merit
+        == total_merit(@plan.season, [fresh]) - total_merit(@plan.season, [gone])
+      and result.within_pairs - @totals.within_pairs
+        == total_within_pairs(@plan.season, [fresh]) - total_within_pairs(@plan.season, [gone])
+      and result.ancestry - @totals.ancestry
+        == ancestry_gained(@plan.season, @plan.crosses, gone, fresh)
+    :partners(gone, fresh) => result.merit == @totals.merit
+      and result.ancestry == @totals.ancestry
+      and result.within_pairs - @totals.within_pairs
+        == total_within_pairs(@plan.season, fresh) - total_within_pairs(@plan.season, gone)
+  }
+
   season = @plan.season
   var after = @totals
   match exchange {
@@ -67,14 +139,32 @@ pub fn Draft.totals_after(self, exchange: Exchange) -> Totals {
 
 // Returns false if the plan's rules refuse the exchange.
 pub fn Draft.make(edit self, exchange: Exchange) -> Bool {
+  proved require is_well_formed(exchange)
+  claim identical(@plan.season, old @plan.season)
+  claim @plan.crosses.size == old @plan.crosses.size
+  claim result or is_permutation(@plan.crosses, old @plan.crosses)
+
+  spec before = @plan.crosses
   after = @totals_after(exchange)
   match exchange {
     :cross(gone, fresh) => {
-      if not @plan.exchange([gone], [fresh]) { return false }
+      if not @plan.exchange([gone], [fresh]) {
+        proof totals_ignore_order(@plan.season, before, @plan.crosses)
+        return false
+      }
+
+      proof totals_after_cross(@plan.season, before, @plan.crosses, gone, fresh)
       add_kin(edit @kin, @plan.season, gone, -1)
       add_kin(edit @kin, @plan.season, fresh, 1)
     }
-    :partners(gone, fresh) => if not @plan.exchange(gone, fresh) { return false }
+    :partners(gone, fresh) => {
+      if not @plan.exchange(gone, fresh) {
+        proof totals_ignore_order(@plan.season, before, @plan.crosses)
+        return false
+      }
+
+      proof totals_after_partners(@plan.season, before, @plan.crosses, gone, fresh)
+    }
   }
 
   @totals = after
@@ -83,6 +173,8 @@ pub fn Draft.make(edit self, exchange: Exchange) -> Bool {
 
 // Returns the two other ways to pair the parents of two crosses.
 pub fn partner_exchanges(season: Season, a: Cross, b: Cross) -> [Exchange; 2] {
+  claim every exchange in result { is_well_formed(exchange) }
+
   [
     :partners([a, b], [season.cross(a.mother, b.father), season.cross(a.father, b.mother)]),
     :partners([a, b], [season.cross(a.mother, b.mother), season.cross(a.father, b.father)]),
@@ -92,6 +184,13 @@ pub fn partner_exchanges(season: Season, a: Cross, b: Cross) -> [Exchange; 2] {
 fn Draft.kin_of(self, cross: Cross) -> Int { @kin[cross.mother] + @kin[cross.father] }
 
 fn add_kin(edit kin: [Int], season: Season, cross: Cross, times: Int) {
+  proved require kin.size == season.plants.size
+  claim every plant, total in kin {
+    total
+      == (old kin)[plant]
+        + times * (related(season, plant, cross.mother) + related(season, plant, cross.father))
+  }
+
   mother = season.relatedness[cross.mother]
   father = season.relatedness[cross.father]
   for plant in 0..kin.size {
@@ -101,6 +200,8 @@ fn add_kin(edit kin: [Int], season: Season, cross: Cross, times: Int) {
 
 // The total relatedness of one cross's parents to another's.
 fn between(season: Season, a: Cross, b: Cross) -> Int {
+  claim result == cross_kin(season, [b], a)
+
   mother = season.relatedness[a.mother]
   father = season.relatedness[a.father]
   mother[b.mother].units + mother[b.father].units + father[b.mother].units + father[b.father].units

@@ -1,7 +1,7 @@
 // Chooses the crosses, by exchanging parents and whole pairs in a first list.
 import random
 import ./anneal { anneal }
-import ./draft { Draft, Exchange, partner_exchanges }
+import ./draft { Draft, Exchange, is_well_formed, partner_exchanges }
 import ./first_list { first_list }
 import ./plan { Plan }
 import ./season { Cross, Season }
@@ -57,5 +57,7 @@ fn improve_partners(edit draft: Draft) {
 }
 
 fn make_if_better(edit draft: Draft, exchange: Exchange) -> Bool {
+  proved require is_well_formed(exchange)
+
   draft.prefers(draft.totals_after(exchange), draft.totals) and draft.make(exchange)
 }
