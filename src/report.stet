@@ -1,35 +1,88 @@
 // Turns lists of crosses into the text that the breeders read.
+import time { Date }
 import unicode
 import ./measures { Measures, measure, quality_of }
-import ./plan { Plan }
-import ./season { Cross, Days, Relatedness, Score, Season }
+import ./plan { Plan, keeps_rules, rules_ignore_order }
+import ./season { Cross, Days, Relatedness, Score, Season, is_sound }
 
 type Thousandths = Decimal(3)
 type TenThousandths = Decimal(4)
 
-// The crosses are in the order in which they can first be made.
-pub fn crossing_list(plan: Plan) -> Text {
-  if plan.crosses.is_empty() { return "Crossing list\nNo crosses.\n" }
+const headings: List<Text> = ["#", "Mother", "Father", "From", "To", "Quality", "Relatedness"]
+const alignments: List<unicode.Align> = [:right, :left, :left, :left, :left, :right, :right]
 
-  season = plan.season
-  var rows: List<List<Text>> = [["#", "Mother", "Father", "From", "To", "Quality", "Relatedness"]]
-  by_date =
-    plan.crosses.sorted_by(cross => (days_of(season, cross).first, cross.mother, cross.father))
-  for at, cross in by_date {
-    days = days_of(season, cross)
-    rows.push([
-      "{at + 1}",
-      season.plants[cross.mother].name,
-      season.plants[cross.father].name,
-      "{days.first}",
-      "{days.last}",
-      quality_text(quality_of(season, cross)),
-      relatedness_text(season.relatedness_of(cross)),
-    ])
+pub fn crossing_list(plan: Plan) -> Text {
+  claim if plan.crosses.is_empty() {
+    result == "Crossing list\nNo crosses.\n"
+  } else {
+    result == "Crossing list\n" + unicode.format_table(crossing_rows(plan), alignments)
   }
 
-  "Crossing list\n"
-    + unicode.format_table(rows, [:right, :left, :left, :left, :left, :right, :right])
+  if plan.crosses.is_empty() { return "Crossing list\nNo crosses.\n" }
+  "Crossing list\n" + unicode.format_table(crossing_rows(plan), alignments)
+}
+
+fn crossing_rows(plan: Plan) -> List<List<Text>> {
+  // Below the headings, there's one row for each cross, and no other.
+  claim result.size == 1 + plan.crosses.size and result[0] == headings
+  claim every at, cross in in_date_order(plan) { shows(result[at + 1], at + 1, plan.season, cross) }
+
+  by_date = in_date_order(plan)
+  [headings] + List.filled_by(by_date.size, at => crossing_row(at + 1, plan.season, by_date[at]))
+}
+
+// Returns the crosses in the order in which they can first be made.
+fn in_date_order(plan: Plan) -> List<Cross> {
+  claim is_permutation(result, plan.crosses)
+  claim keeps_rules(plan.season, result) by {
+    rules_ignore_order(plan.season, plan.crosses, result)
+  }
+
+  claim every at in 1..result.size {
+    first_day(plan.season, result[at - 1]) <= first_day(plan.season, result[at])
+  }
+
+  plan.crosses.sorted_by(cross => (days_of(plan.season, cross).first, cross.mother, cross.father))
+}
+
+fn crossing_row(number: Int, season: Season, cross: Cross) -> List<Text> {
+  claim shows(result, number, season, cross)
+
+  days = days_of(season, cross)
+  [
+    "{number}",
+    season.plants[cross.mother].name,
+    season.plants[cross.father].name,
+    "{days.first}",
+    "{days.last}",
+    quality_text(quality_of(season, cross)),
+    relatedness_text(season.relatedness_of(cross)),
+  ]
+}
+
+spec fn shows(row: [Text], number: Int, season: Season, cross: Cross) -> Bool {
+  mother = season.plants.get(cross.mother) else return false
+  father = season.plants.get(cross.father) else return false
+  row.size == headings.size
+    and row[0].bytes == signed_decimal(number)
+    and row[1] == mother.name
+    and row[2] == father.name
+    and row[3] == "{later(mother.flowering.first, father.flowering.first)}"
+    and row[4] == "{earlier(mother.flowering.last, father.flowering.last)}"
+}
+
+spec fn first_day(season: Season, cross: Cross) -> Date {
+  require is_sound(season, cross)
+
+  later(season.plants[cross.mother].flowering.first, season.plants[cross.father].flowering.first)
+}
+
+spec fn earlier(a: Date, b: Date) -> Date {
+  if a < b { a } else { b }
+}
+
+spec fn later(a: Date, b: Date) -> Date {
+  if a < b { b } else { a }
 }
 
 pub fn comparison(plan: Plan, old_list: [Cross]) -> Text {
