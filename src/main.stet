@@ -1,7 +1,9 @@
 import cli
 import io
 import system
+import ./measures { is_too_related }
 import ./old_module
+import ./plan { Plan }
 import ./plant_file
 import ./report
 import ./search
@@ -38,11 +40,15 @@ fn read_season(options: Options) -> Season {
   }
 }
 
+spec fn falls_short(plan: Plan) -> Bool {
+  report.is_short(plan) or is_too_related(plan.season, plan.crosses)
+}
+
 fn run(options: Options) -> Exit {
   season = read_season(options)
   old_list = old_module.old_list(season)
   plan = search.choose(season)
-  io.write_stdout("{report.crossing_list(plan)}\n{report.comparison(plan, old_list)}") catch e {
+  io.write_stdout(report.page(plan, old_list)) catch e {
     return complain(:broke, "output was lost: {e}")
   }
 
@@ -51,11 +57,37 @@ fn run(options: Options) -> Exit {
 }
 
 fn complain(exit: Exit, message: Str) -> Exit {
+  claim result == exit and Log.line.calls.size == 1
+
   Log.line("crosses: {system.unquoted_line(message)}")
   exit
 }
 
 fn main() -> u8 {
+  // What's printed is the plan that was chosen, and its comparison with the old list.
+  claim before io.write_stdout(printed) {
+    last search.choose returned plan
+      and last old_module.old_list returned old_list
+      and printed == report.page(plan, old_list).bytes
+  }
+
+  claim io.write_stdout.calls.size <= 1
+  claim never uses Stdout except [io.write_stdout, cli.read, cli.report]
+
+  // It exits with 0 or 1 exactly when it has printed that, and with 1 if the plan falls short.
+  claim (result <= 1) == io.write_stdout returned _
+  claim if result <= 1 {
+    last search.choose returned plan and (result == 1) == falls_short(plan)
+  }
+
+  // Exit code 1 comes with the warning, and 0 with none.
+  claim if result == 0 { Log.line never called }
+  claim if result == 1 {
+    last search.choose returned plan
+      and last complain(_, message) returned _
+      and message == report.shortfalls(plan).join(" ")
+  }
+
   options = cli.read<Options>("crosses") catch e { return cli.report(e) }
   exit = run(options) catch e {
     match e {

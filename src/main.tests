@@ -93,6 +93,23 @@ test "a list that falls short is printed with a warning" with scenarios {
   })
 }
 
+test "a full list that's only just under the overall limit has no warning" with scenarios {
+  with_plants(garden, () => {
+    result = run_command("plants.csv --crosses 1 --overall-limit 0.500001")
+    expect result.exit_code == 0 and result.stderr == ""
+  })
+}
+
+test "a list that's both short and too related has both warnings" with scenarios {
+  with_plants(cousins, () => {
+    result = run_command("plants.csv --crosses 3")
+    expect result.exit_code == 1
+    expect result.stderr
+      == "crosses: Found 2 of the 3 crosses wanted. Flowering dates, flowers and the pair limit left no room for more. "
+        + "Found no list this long under the overall limit of 0.25. This one, at 0.3437, is the closest.\n"
+  })
+}
+
 test "a file with no candidates gives no crosses" with scenarios {
   with_plants(header, () => {
     result = run_command("plants.csv")

@@ -1,7 +1,7 @@
 // Turns lists of crosses into the text that the breeders read.
 import time { Date }
 import unicode
-import ./measures { Measures, measure, quality_of }
+import ./measures { Measures, is_too_related, measure, quality_of }
 import ./plan { Plan, keeps_rules, rules_ignore_order }
 import ./season { Cross, Days, Relatedness, Score, Season, is_sound }
 
@@ -11,7 +11,14 @@ type TenThousandths = Decimal(4)
 const headings: List<Text> = ["#", "Mother", "Father", "From", "To", "Quality", "Relatedness"]
 const alignments: List<unicode.Align> = [:right, :left, :left, :left, :left, :right, :right]
 
-pub fn crossing_list(plan: Plan) -> Text {
+pub fn page(plan: Plan, old_list: [Cross]) -> Text {
+  claim result.starts_with(crossing_list(plan)) and result.ends_with(comparison(plan, old_list))
+  claim result.size == crossing_list(plan).size + 1 + comparison(plan, old_list).size
+
+  "{crossing_list(plan)}\n{comparison(plan, old_list)}"
+}
+
+fn crossing_list(plan: Plan) -> Text {
   claim if plan.crosses.is_empty() {
     result == "Crossing list\nNo crosses.\n"
   } else {
@@ -85,7 +92,7 @@ spec fn later(a: Date, b: Date) -> Date {
   if a < b { b } else { a }
 }
 
-pub fn comparison(plan: Plan, old_list: [Cross]) -> Text {
+fn comparison(plan: Plan, old_list: [Cross]) -> Text {
   before = measure(plan.season, old_list)
   after = measure(plan.season, plan.crosses)
   rows: List<List<Text>> = [
@@ -117,6 +124,17 @@ fn compare(
 
 // Returns a sentence for each way in which the plan is less than what was asked for.
 pub fn shortfalls(plan: Plan) -> List<Text> {
+  claim result.size == Int(is_short(plan)) + Int(is_too_related(plan.season, plan.crosses))
+  claim if is_short(plan) {
+    result[0].starts_with(
+      "Found {plan.crosses.size} of the {plan.season.limits.crosses} crosses wanted. "
+    )
+  }
+
+  claim if is_too_related(plan.season, plan.crosses) {
+    result[result.size - 1].starts_with("Found no list this long under the overall limit")
+  }
+
   limits = plan.season.limits
   var sentences = List<Text>()
   if not plan.is_full() {
@@ -136,6 +154,8 @@ pub fn shortfalls(plan: Plan) -> List<Text> {
 
   sentences
 }
+
+pub spec fn is_short(plan: Plan) -> Bool { plan.crosses.size < plan.season.limits.crosses }
 
 fn days_of(season: Season, cross: Cross) -> Days {
   season.days_for(cross) else panic("the plants in a plan's cross flower together")

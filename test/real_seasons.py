@@ -76,5 +76,12 @@ assert check(small, 36, 0.25, exit_code=0, pair_limit=0.6) != printed
 header, *lines = small.splitlines()
 assert run("\n".join([header, *reversed(lines)]), 36, 0.25).stdout == printed
 
+# A short list that couldn't be printed doesn't pass for one that was.
+reader, writer = os.pipe()
+os.close(reader)
+command = [os.environ["PROGRAM"], "plants.csv", "--crosses", "99"]
+lost = subprocess.run(command, stdout=writer, stderr=subprocess.PIPE, text=True, timeout=120)
+assert lost.returncode == 3 and lost.stderr.startswith("crosses: output was lost"), lost
+
 large = plants_csv(1, founders=40, generations=5, per_generation=600, candidates=1000)
 check(large, 60, 0.12, exit_code=0)
