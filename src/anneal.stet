@@ -14,6 +14,8 @@ const price_step = 1.001
 
 // Returns the best draft that it came across. `possible` is best first.
 pub fn anneal(take start: Draft, possible: [Cross], steps: Size, edit rng: random.Rng) -> Draft {
+  claim result.is_no_worse_than(old start)
+
   if start.plan.crosses.is_empty() { return start }
 
   season = start.plan.season

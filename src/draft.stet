@@ -104,6 +104,13 @@ pub fn Draft.prefers(self, a: Totals, b: Totals) -> Bool {
     < (@excess(b), -b.merit, b.ancestry, b.within_pairs)
 }
 
+// What each stage of the search leaves: a list for the same season, as long and at least as good.
+pub spec fn Draft.is_no_worse_than(self, earlier: Draft) -> Bool {
+  identical(@plan.season, earlier.plan.season)
+    and @plan.crosses.size == earlier.plan.crosses.size
+    and not earlier.prefers(earlier.totals, @totals)
+}
+
 pub fn Draft.totals_after(self, exchange: Exchange) -> Totals {
   claim match exchange {
     :cross(gone, fresh) => result.merit - @totals.merit

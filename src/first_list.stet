@@ -8,6 +8,8 @@ const shuffles = 200_000
 
 // `possible` is the season's possible crosses, best first.
 pub fn first_list(season: Season, possible: [Cross], edit rng: random.Rng) -> Plan {
+  claim identical(result.season, season)
+
   var plan = Plan(season)
   for cross in possible { _ = plan.add(cross) }
   if not plan.is_full() { make_room(edit plan, possible, edit rng) }

@@ -27,6 +27,21 @@ table Exit   | code: u8 {
 }
 
 fn read_season(options: Options) -> Season {
+  claim if succeeds {
+    result.limits.crosses == options.crosses
+      and result.limits.pair == options.pair_limit
+      and result.limits.overall == options.overall_limit
+  }
+
+  claim if succeeds {
+    last plant_file.parse returned parsed
+      and last old_module.relatedness(family_tree, asked_for) returned rows
+      and result.plants == parsed.candidates
+      and family_tree == parsed.family_tree
+      and asked_for == result.plants.map(plant => plant.name)
+      and result.relatedness == rows
+  }
+
   file = plant_file.parse(io.read_text(options.plants.path()))
   names = file.candidates.map(plant => plant.name)
   Season {
@@ -64,6 +79,15 @@ fn complain(exit: Exit, message: Str) -> Exit {
 }
 
 fn main() -> u8 {
+  // Both lists are made from the file's plants, under the limits on the command line.
+  claim before search.choose(season, _) {
+    last cli.read<Options>(_, _, _, _, _) returned options
+      and last read_season(options) returned given
+      and identical(season, given)
+      and last old_module.old_list(season_of_old) returned _
+      and identical(season_of_old, given)
+  }
+
   // What's printed is the plan that was chosen, and its comparison with the old list.
   claim before io.write_stdout(printed) {
     last search.choose returned plan

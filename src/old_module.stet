@@ -37,6 +37,12 @@ pub fn relatedness(family_tree: [Lineage], names: [Text]) -> List<List<Relatedne
 
 // Returns the list that the old module would have made. It needn't keep the breeders' rules.
 pub fn old_list(season: Season) -> List<Cross> {
+  claim before OldModule.select(_, _, count, pair_limit, overall_limit) {
+    count == season.limits.crosses
+      and pair_limit == season.limits.pair.units
+      and overall_limit == season.limits.overall.units
+  }
+
   pairs = OldModule.select(
     season.plants.map(plant => plant.score.units),
     season.relatedness.map(row => row.map(value => u32(value.units))),

@@ -7,6 +7,9 @@ import ./plan { Plan }
 import ./season { Cross, Season }
 
 pub fn choose(season: Season, steps: Size = 2_000_000) -> Plan {
+  // A plan's rules are about its own season, so that has to be this one.
+  claim identical(result.season, season)
+
   var rng = random.new(1)  // A fixed seed, so that the same input gives the same list.
   possible = season.possible_crosses()
   start = Draft(first_list(season, possible, edit rng))
@@ -17,6 +20,8 @@ pub fn choose(season: Season, steps: Size = 2_000_000) -> Plan {
 
 // Makes exchanges that improve the list until there's none left. `possible` is best first.
 fn polish(edit draft: Draft, possible: [Cross]) {
+  claim draft.is_no_worse_than(old draft)
+
   loop {
     before = draft.totals
     for cross in copy draft.plan.crosses { improve_cross(edit draft, cross, possible) }
@@ -26,6 +31,8 @@ fn polish(edit draft: Draft, possible: [Cross]) {
 }
 
 fn improve_cross(edit draft: Draft, cross: Cross, possible: [Cross]) {
+  claim draft.is_no_worse_than(old draft)
+
   var current = cross
   for fresh in possible {
     // Under the overall limit, nothing makes up for a loss of quality.
@@ -43,6 +50,8 @@ fn has_flowers_for(plan: Plan, gone: Cross, fresh: Cross) -> Bool {
 }
 
 fn improve_partners(edit draft: Draft) {
+  claim draft.is_no_worse_than(old draft)
+
   for i in 0..draft.plan.crosses.size {
     for j in 0..i {
       for exchange in partner_exchanges(
@@ -58,6 +67,7 @@ fn improve_partners(edit draft: Draft) {
 
 fn make_if_better(edit draft: Draft, exchange: Exchange) -> Bool {
   proved require is_well_formed(exchange)
+  claim draft.is_no_worse_than(old draft)
 
   draft.prefers(draft.totals_after(exchange), draft.totals) and draft.make(exchange)
 }
