@@ -47,7 +47,9 @@ fn read_rows(text: Str) -> List<Row> {
     // A spreadsheet saves an empty row as a line of commas.
     if reader.row.all(text_in_cell => unicode.trim(text_in_cell).is_empty()) { continue }
 
-    name = cell(reader, "name") else fail mistake(reader, "the name is empty")
+    name = cell(reader, "name") else ""
+    if plant_key(name).is_empty() { fail mistake(reader, "the name is empty") }
+
     lineage = Lineage { name, mother: cell(reader, "mother"), father: cell(reader, "father") }
     rows.push(Row { line: reader.line, lineage, candidate: read_candidate(reader, name) })
   }
@@ -91,7 +93,7 @@ fn mistake(reader: csv.Reader, problem: Str) -> Mistake { Mistake { line: reader
 fn family_tree_of(rows: [Row]) -> List<Lineage> {
   var spellings = Map<Text, Text>()
   for row in rows {
-    key = unicode.name_key(row.lineage.name)
+    key = plant_key(row.lineage.name)
     if spellings.has(key) {
       fail Mistake { line: row.line, problem: "there's already a row for {row.lineage.name}" }
     }
@@ -106,10 +108,14 @@ fn family_tree_of(rows: [Row]) -> List<Lineage> {
   })
 }
 
+// Names are compared as the list prints them, since a table drops or replaces some characters. Two
+// plants that were printed alike would look like one plant with the same cross twice.
+fn plant_key(name: Str) -> Text { unicode.name_key(unicode.format_table([[name]], [])) }
+
 // A parent needs a row of its own, since a misspelled one would make siblings look unrelated.
 fn find_parent(spellings: Map<Text, Text>, parent: Text?, line: Int) -> Text? {
   name = try parent
-  spelling = spellings.get(unicode.name_key(name))
+  spelling = spellings.get(plant_key(name))
     else fail Mistake { line, problem: "the parent {name} has no row of its own" }
   spelling
 }

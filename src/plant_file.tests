@@ -41,6 +41,16 @@ test "a mistake in the family tree is refused" {
   expect complaint(",A,,,,,") == "line 2: the name is empty"
 }
 
+test "two names that would be printed alike are one plant" {
+  (first, second) = each(("A", "A\u{200e}"), ("A", "\u{200f} a"), ("A\tx", "A\u{1}x"))
+  expect complaint("{first},,,,,,\n{second},,,,,,") == "line 3: there's already a row for {second}"
+  expect parse("{header}{first},,,,,,\nB,{second},,,,,").family_tree[1].mother == first
+}
+
+test "a name that would be printed as nothing is refused" {
+  expect complaint("\u{200e},,,,,,") == "line 2: the name is empty"
+}
+
 test "a mistake in a candidate is refused" {
   expect complaint("A,,,1,2027-03-01,2027-03-02,")
     == "line 2: flowers is empty, but a candidate needs it"
