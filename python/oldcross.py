@@ -51,7 +51,8 @@ def select(scores, related, count, pair_limit, diversity_limit):
             row = related[plant]
             spent += row[plant] + 2 * sum(times * row[other] for other, times in uses.items())
             uses[plant] += 1
-        if len(pairs) == count or spent >= budget:
+        # Without the rounding, a float's error could put a list that's at the limit under it.
+        if len(pairs) == count or round(spent - budget, 6) >= 0:
             break
         pairs.append((a, b))
     return pairs

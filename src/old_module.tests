@@ -100,6 +100,13 @@ test "the old list stops at the diversity limit" {
   expect old_list(champion_and_others(3, 0.333334)).size == 3
 }
 
+test "the old list stops exactly at a diversity limit that a float can't hold" {
+  // Of five crosses wanted, the third would make it 14/100, and as floats 0.14 * 100 is above 14.
+  plants = [plant("champion", 20), plant("A", 9), plant("B", 8), plant("C", 7)]
+  expect old_list(season_of(plants, 5, [(1, 2, 0.5), (1, 3, 0.5)], 0.14)).size == 2
+  expect old_list(season_of(plants, 5, [(1, 2, 0.5), (1, 3, 0.5)], 0.140001)).size == 3
+}
+
 test "an old list with a plant that doesn't exist is refused" {
   OldModule.select.answer_next([(0, 5)])
   expect old_list(champion_and_others(3, 2)) fails BadAnswer {}
