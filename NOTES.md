@@ -24,6 +24,8 @@
 ## Other rules
 - The search wants the most crosses, then to be under the overall limit (or as near as it can),
   then the highest quality, then the lowest overall relatedness, and last the least related pairs.
+- The search may miss the best list, but with six candidates and up to five crosses that's a bug,
+  unless all that it misses is the least related pairs.
 - Both limits are strict: a value equal to a limit is over it.
 - One shared day of flowering is enough, and both the first and last day count. Pollen isn't stored.
 - The plant that starts flowering later is the mother, or the higher-scoring one if they start

@@ -1,4 +1,5 @@
 // Seasons for the tests of several modules.
+import random
 import time { Date }
 import ./season { Cross, Days, Limits, Plant, Relatedness, Score, Season }
 
@@ -36,6 +37,24 @@ pub fn season_of(
 // so that ties, clashes and shortages are common.
 pub data Sketch { plants: [PlantSketch; 6], related: [u8; 15], crosses: u8, overall: u8 }
 pub data PlantSketch { score: u8, flowers: u8, first_day: u8, days: u8 }
+
+pub fn random_sketch(edit rng: random.Rng) -> Sketch {
+  var plants = [PlantSketch { score: 0, flowers: 0, first_day: 0, days: 0 }; 6]
+  for edit sketch in plants {
+    sketch = PlantSketch {
+      score: byte(edit rng),
+      flowers: byte(edit rng),
+      first_day: byte(edit rng),
+      days: byte(edit rng),
+    }
+  }
+
+  var related: [u8; 15] = [0; 15]
+  for edit value in related { value = byte(edit rng) }
+  Sketch { plants, related, crosses: byte(edit rng), overall: byte(edit rng) }
+}
+
+fn byte(edit rng: random.Rng) -> u8 { u8(rng.below(256)) }
 
 pub fn Sketch.season(self) -> Season {
   plants = List.filled_by(6, at => {

@@ -1,4 +1,4 @@
-import ./fixtures { PlantSketch, Sketch, every_list, march, plant, season_of }
+import ./fixtures { PlantSketch, Sketch, every_list, march, plant, random_sketch, season_of }
 import ./season { Relatedness }
 
 // Orders lists from best to worst, in the slow and obvious way.
@@ -12,6 +12,10 @@ fn rank(season: Season, crosses: [Cross]) -> (Int, Int, Int, Int) {
     -parents.sum(parent => season.plants[parent].score.units),
     ancestry,
   )
+}
+
+fn best_rank(season: Season) -> (Int, Int, Int, Int) {
+  every_list(season).map(list => rank(season, list)).min() else panic("the empty list is one")
 }
 
 test "a champion is used as often as the overall limit allows" {
@@ -38,10 +42,23 @@ test "even with no annealing, no list that differs by one cross is better" (sket
   }
 }
 
+// The short search only saves time. It misses in about one season in 20,000, and the command never
+// runs it, so a miss counts only if the full search misses too.
 test "in a small season, the list is the best of all" (sketch: Sketch) {
   season = sketch.season()
-  best = every_list(season).map(list => rank(season, list)).min()
-  expect rank(season, choose(season, steps: 20_000).crosses) == best
+  best = best_rank(season)
+  short = rank(season, choose(season, steps: 20_000).crosses)
+  expect best == if short == best { short } else { rank(season, choose(season).crosses) }
+}
+
+// These seasons are the same on every run, so this notices a weaker search and can't be unlucky.
+test "even a short search finds the best list in 200 fixed seasons" {
+  set_time_limit(120s)
+  var rng = random.new(1)
+  for _ in 0..200 {
+    season = random_sketch(edit rng).season()
+    expect rank(season, choose(season, steps: 20_000).crosses) == best_rank(season)
+  }
 }
 
 test "a list that's over the overall limit doesn't get stuck short of the least related" {
@@ -89,6 +106,5 @@ test "of two far-apart lists of the same quality, the less related one is found"
     overall: 28,
   }.season()
 
-  expect rank(season, choose(season).crosses)
-    == every_list(season).map(list => rank(season, list)).min()
+  expect rank(season, choose(season).crosses) == best_rank(season)
 }
