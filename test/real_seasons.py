@@ -8,6 +8,7 @@ from collections import Counter
 from functools import cache
 
 sys.dont_write_bytecode = True
+from most_crosses import most_crosses
 from nursery import plants_csv
 
 
@@ -39,18 +40,34 @@ def check(text, crosses, overall_limit, exit_code, pair_limit=None):
             return 1 + related(mother, father) / 2
         return (related(mother, b) + related(father, b)) / 2
 
+    limit = 0.25 if pair_limit is None else pair_limit
+
+    def may_cross(a, b):
+        first = max(plants[a]["first_flower"], plants[b]["first_flower"])
+        last = min(plants[a]["last_flower"], plants[b]["last_flower"])
+        return a != b and first <= last and related(a, b) < limit
+
     listing, comparison = result.stdout.split("\n\n")
     rows = [line.split() for line in listing.splitlines()[2:]]
-    for _, mother, father, first, last, _, shown in rows:
+    for _, mother, father, first, last, quality, shown in rows:
+        scores = [float(plants[name]["score"]) for name in (mother, father)]
+        assert abs(sum(scores) / 2 - float(quality)) < 0.000501
+        starts = [plants[name]["first_flower"] for name in (mother, father)]
+        assert (starts[0], scores[0]) >= (starts[1], scores[1])
         assert first == max(plants[name]["first_flower"] for name in (mother, father))
         assert last == min(plants[name]["last_flower"] for name in (mother, father))
         assert first <= last and mother != father
         assert 0 <= related(mother, father) - float(shown) < 1e-4
-        assert related(mother, father) < (0.25 if pair_limit is None else pair_limit)
+        assert related(mother, father) < limit
 
     parents = [name for row in rows for name in row[1:3]]
     assert all(uses <= int(plants[name]["flowers"]) for name, uses in Counter(parents).items())
     assert len({frozenset(row[1:3]) for row in rows}) == len(rows) <= crosses
+
+    # The warning says that there was no room for more.
+    if len(rows) < crosses:
+        flowers = {name: int(row["flowers"]) for name, row in plants.items() if row["flowers"]}
+        assert len(rows) == most_crosses(flowers, may_cross)
 
     new = {line.rsplit(None, 2)[0]: line.split()[-1] for line in comparison.splitlines()}
     quality = sum(float(plants[name]["score"]) for name in parents) / len(parents)
@@ -71,6 +88,11 @@ check(small, 2**56, 0.5, exit_code=1)
 check(small, 32, 0.25, exit_code=0, pair_limit=0.125)
 check(small, 33, 0.25, exit_code=1, pair_limit=0.125)
 assert check(small, 36, 0.25, exit_code=0, pair_limit=0.6) != printed
+
+# These run out of flowers or partners.
+for seed in range(2, 6):
+    text = plants_csv(seed, founders=12, generations=2, per_generation=24, candidates=48)
+    check(text, 999, 0.25, exit_code=1, pair_limit=0.125)
 
 # The order of the rows makes no difference.
 header, *lines = small.splitlines()
