@@ -54,6 +54,17 @@ test "the list is printed with its days, and compared with the old one" with sce
   })
 }
 
+test "the defaults are 24 crosses, and 0.25 for each limit" with scenarios {
+  with_plants(garden, () => {
+    expect run_command("plants.csv").stderr.starts_with("crosses: Found 5 of the 24 crosses")
+    expect old_module.OldModule.select(
+      count: 24,
+      pair_limit: 250_000,
+      overall_limit: 250_000,
+    ) called
+  })
+}
+
 test "both lists keep the pair limit that was asked for, and no other" with scenarios {
   (limit, father, quality, relatedness) = each(
     ("0.000001", "Emi", "5.000", "0.0000"),
@@ -125,6 +136,16 @@ test "a mistake in the file is reported, and no list is printed" with scenarios 
   with_plants(header + rows, () => {
     expect run_command("plants.csv")
       == CommandResult { exit_code: 2, stderr: "crosses: {message}\n" }
+  })
+}
+
+test "an impossible answer from Python is reported, and no list is printed" with scenarios {
+  with_plants(garden, () => {
+    old_module.OldModule.select.answer_next([(0, 5)])
+    expect run_command("plants.csv") == CommandResult {
+      exit_code: 3,
+      stderr: "crosses: the Python module gave an impossible answer\n",
+    }
   })
 }
 

@@ -42,6 +42,21 @@ test "even with no annealing, no list that differs by one cross is better" (sket
   }
 }
 
+test "even with no annealing, no other pairing of two crosses' parents is less related" (
+  sketch: Sketch,
+) {
+  season = sketch.season()
+  chosen = choose(season, steps: 0).crosses
+  parents = chosen.flat_map(cross => [cross.mother, cross.father]).sorted()
+  for list in every_list(season) {
+    changed = list.count(cross => not chosen.any(other => other.is_same_pair(cross)))
+    if changed <= 2 and list.flat_map(cross => [cross.mother, cross.father]).sorted() == parents {
+      expect chosen.sum(cross => season.relatedness[cross.mother][cross.father].units)
+        <= list.sum(cross => season.relatedness[cross.mother][cross.father].units)
+    }
+  }
+}
+
 // The short search only saves time. It misses in about one season in 20,000, and the command never
 // runs it, so a miss counts only if the full search misses too.
 test "in a small season, the list is the best of all" (sketch: Sketch) {
