@@ -43,8 +43,6 @@ pub spec fn keeps_rules(season: Season, crosses: [Cross]) -> Bool {
 pub proof fn rules_ignore_order(season: Season, a: [Cross], b: [Cross]) {
   require is_permutation(a, b)
   claim if keeps_rules(season, a) { keeps_rules(season, b) }
-
-  permutation_all_pairs(a, b, (x, y) => are_distinct(x, y))
 }
 
 // A list that keeps the rules can be built a cross at a time.
@@ -59,6 +57,7 @@ proof fn each_cross_fits(season: Season, crosses: [Cross], at: Int) {
       and every other in crosses[..at] { are_distinct(cross, other) }
   }
 
+  // The cross itself takes a flower from each parent, so those before it must have left one.
   prove crosses == crosses[..at] + [cross] + crosses[at + 1..]
 }
 

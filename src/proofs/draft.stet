@@ -7,14 +7,6 @@ proof fn totals_ignore_order(season: Season, a: [Cross], b: [Cross]) {
   claim total_within_pairs(season, a) == total_within_pairs(season, b)
   claim every plant: Int { total_kin(season, a, plant) == total_kin(season, b, plant) }
   claim total_ancestry(season, a) == total_ancestry(season, b)
-
-  prove every plant: Int { total_kin(season, a, plant) == total_kin(season, b, plant) }
-
-  permutation_sum(
-    a,
-    b,
-    cross => total_kin(season, a, cross.mother) + total_kin(season, a, cross.father),
-  )
 }
 
 proof fn relatedness_is_mutual(season: Season) {
