@@ -29,7 +29,9 @@ test "a champion is used as often as the overall limit allows" {
 test "the same parents are paired so that their seedlings are least inbred" {
   plants = List.filled_by(4, at => plant("P{at}", 5, flowers: 1))
   season = season_of(plants, 2, [(0, 1, 0.125), (0, 2, 0.0625)])
-  expect Set.of(choose(season).crosses) == Set.of([season.cross(0, 3), season.cross(1, 2)])
+  least_inbred = Set.of([season.cross(0, 3), season.cross(1, 2)])
+  expect Set.of(choose(season).crosses) == least_inbred
+  expect Set.of(choose(season, steps: 0).crosses) == least_inbred
 }
 
 test "even with no annealing, no list that differs by one cross is better" (sketch: Sketch) {
