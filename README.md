@@ -63,17 +63,42 @@ between two crosses, by simulated annealing. A few dozen crosses from 1,000 cand
 two seconds, and from 4,000 about half a minute.
 
 ## What's proved
-Given the plants and the relatedness figures, in any list that the search can make:
+The proofs start from the options and plants as they were read, and from Python's relatedness
+figures. They're about runs that finish, and don't rule out a crash.
+
+In the new list, under the limits on the command line:
 - Paired plants are two different plants, flower together, and are under the pair limit.
 - No plant is in more crosses than it has flowers.
 - No cross is there twice, even with mother and father reversed.
 - There are no more crosses than were asked for.
 
-It's also proved that the days worked out for a pair are exactly those on which both are in flower.
+In what's printed:
+- The crossing list has one row for each of those crosses and no other, in order of their first
+  days. A row has its parents' names, and exactly the days on which both are in flower. The proof
+  stops at the table's cells, which a library lines up.
+- Once the list is printed, the warning and exit code 1 come exactly when it's short, or its
+  unrounded overall relatedness is at or over the limit. The warning has a sentence for each of
+  those that applies. Otherwise the exit code is 0, with no warning. The proof stops where the
+  warning is handed over to be logged.
+
+In the comparison:
+- The old module is given the same number of crosses and the same two limits.
+- A list's quality and overall relatedness are worked out as defined above, to six decimal places.
+  Rounding them for printing, and putting them in the right column, is only tested.
+
+In the search:
+- An exchange replaces just the crosses that it names. It's refused only if it would break a rule,
+  and then it changes no cross.
+- The running totals that it judges a list by always match that list.
+- Neither annealing nor the exchanges after it leave a list shorter or worse than they were given.
 
 **Checked on every run:** Python's relatedness table is the right size, symmetric and in range, and
 the old list names only plants that exist.
 
-**Only tested:** reading the file, Python's relatedness values and old list, the comparison's
-figures, the overall limit and its warning, and the printing. So is how long and how good the list
-is. The search is compared with every possible list in small seasons, but it may miss the best one.
+**Only tested:**
+- Reading the options and the file, and refusing two names that would be printed alike.
+- Python's relatedness values and old list.
+- A row's quality and relatedness, which parent is the mother, and the comparison's counts.
+- How long and how good the list is. It's compared with every possible list in seasons of six
+  plants, and a short list with an upper bound in a few seasons of 48. In a larger season the search
+  may miss a better list, or a longer one, even when the warning says that there was no room.
