@@ -90,7 +90,8 @@ In the search:
 - An exchange replaces just the crosses that it names. It's refused only if it would break a rule,
   and then it changes no cross.
 - The running totals that it judges a list by always match that list.
-- Neither annealing nor the exchanges after it leave a list shorter or worse than they were given.
+- Neither annealing nor the exchanges after it leave a list shorter than they were given, or worse
+  by the search's own ranking. That it ranks lists as NOTES.md says is only tested.
 
 **Checked on every run:** Python's relatedness table is the right size, symmetric and in range, and
 the old list names only plants that exist.
