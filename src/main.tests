@@ -104,6 +104,22 @@ test "a list that falls short is printed with a warning" with scenarios {
   })
 }
 
+test "an early family and a late one make all the crosses that they have room for" with scenarios {
+  // On each of 24 days, one plant of the early family ends and one of the late family begins.
+  var plants = header + "Early,,,,,,\nLate,,,,,,\n"
+  for day in 1..=24 {
+    date = "2027-03-{day.zero_pad(2)}"
+    plants.add("E{day},Early,,{day},2027-03-01,{date},1\n")
+    plants.add("L{day},Late,,{25 - day},{date},2027-03-31,1\n")
+  }
+
+  with_plants(plants, () => {
+    result = run_command("plants.csv")
+    expect result.stderr == "" and result.exit_code == 0
+    expect result.stdout.contains("\n24  L24     E24 ")
+  })
+}
+
 test "a full list that's only just under the overall limit has no warning" with scenarios {
   with_plants(garden, () => {
     result = run_command("plants.csv --crosses 1 --overall-limit 0.500001")
