@@ -1,5 +1,6 @@
+import time { Date }
 import ./fixtures { Sketch, every_list, march, plant, season_of }
-import ./season { Relatedness, Score }
+import ./season { Days, Plant, Relatedness, Score }
 
 fn first_crosses(season: Season) -> List<Cross> {
   var rng = random.new(1)
@@ -38,4 +39,45 @@ test "with no possible cross, the list is empty" {
 test "the list is as long as any that keeps the rules" (sketch: Sketch) {
   season = sketch.season()
   expect first_crosses(season).size == every_list(season).map(list => list.size).max()
+}
+
+fn days(first: Int, last: Int) -> Days {
+  Days { first: Date.from_day_number(first), last: Date.from_day_number(last) }
+}
+
+// Builds a season around a list of `size` crosses that uses every flower, so no list is longer.
+// Few others are as long. Each day has a few plants, which the list crosses with each other. Those
+// at even positions are an early family and end on that day, and the rest are late and begin on it.
+fn season_with_room_for(size: Int, wanted: Size, edit rng: random.Rng) -> Season {
+  var plants = List<Plant>(), known = Set<(Int, Int)>(), day = 100
+  while known.size < size {
+    day += 1
+    first = plants.size
+    for at in first..first + if rng.chance(0.95) { 2 } else { 4 } {
+      flowering = if at % 2 == 0 { days(day - 20, day) } else { days(day, day + 20) }
+      plants.push(plant("P{at}", Score.units(rng.below(1000)), 0, flowering))
+      for other in first..at {
+        if known.size == size or (at > first + 1 and rng.chance(0.4)) { continue }
+        known.add((at, other))
+        plants[at].flowers += 1
+        plants[other].flowers += 1
+      }
+    }
+  }
+
+  var related = List<(Int, Int, Relatedness)>()
+  for a in 0..plants.size {
+    for b in 0..a {
+      if not known.has((a, b)) and (a % 2 == b % 2 or rng.chance(0.1)) { related.push((a, b, 0.5)) }
+    }
+  }
+
+  season_of(plants, wanted, related)
+}
+
+test "at real sizes, the list is short only if there's no room for more" (seed: u32) {
+  var rng = random.new(seed)
+  room = rng.between(1, 72)
+  wanted = max(room + rng.between(-3, 3), 1)
+  expect first_crosses(season_with_room_for(room, wanted, edit rng)).size == min(wanted, room)
 }
