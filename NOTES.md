@@ -18,7 +18,7 @@
 3. No plant is in more crosses than it has flowers.
 4. No cross is listed twice, even with mother and father reversed.
 5. The list never has more crosses than we asked for, and says so when it has fewer or is over the
-   overall limit.
+   overall limit. It has fewer only if no longer list keeps rules 1 to 4.
 6. The old list and the new one are measured in the same way.
 
 ## Other rules

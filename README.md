@@ -58,9 +58,10 @@ Every parent needs its own row. Leave an unknown parent empty. An ancestor that 
 leaves the last three columns empty. `flowers` is how many crosses a plant can take part in.
 
 ## How it chooses
-It takes the best crosses that fit, and then exchanges single parents, whole pairs, and partners
-between two crosses, by simulated annealing. A few dozen crosses from 1,000 candidates take about
-two seconds, and from 4,000 about half a minute.
+It takes the best crosses that fit. If those are too few, it finds the longest list that the rules
+allow, by a maximum matching. Then it exchanges single parents, whole pairs, and partners between
+two crosses, by simulated annealing. A few dozen crosses from 1,000 candidates take about two
+seconds, and from 4,000 about half a minute.
 
 ## What's proved
 The proofs start from the options and plants as they were read, and from Python's relatedness
@@ -100,6 +101,6 @@ the old list names only plants that exist.
 - Reading the options and the file, and refusing two names that would be printed alike.
 - Python's relatedness values and old list.
 - A row's quality and relatedness, which parent is the mother, and the comparison's counts.
-- How long and how good the list is. It's compared with every possible list in seasons of six
-  plants, and a short list with an upper bound in a few seasons of 48. In a larger season the search
-  may miss a better list, or a longer one, even when the warning says that there was no room.
+- That a list is short only when there's no room for more.
+- How good the list is. It's compared with every possible list in seasons of six plants. In a larger
+  season the search may miss a better one.

@@ -1,58 +1,55 @@
-// Makes the list that the search starts from, with as many of the wanted crosses as it can fit.
-import random
+// Makes the list that the search starts from, with as many of the wanted crosses as can be made.
+import graph
 import ./plan { Plan }
 import ./season { Cross, Season }
 
-// Enough for a spare flower to wander many times along a list of a few dozen crosses.
-const shuffles = 200_000
-
 // `possible` is the season's possible crosses, best first.
-pub fn first_list(season: Season, possible: [Cross], edit rng: random.Rng) -> Plan {
+pub fn first_list(season: Season, possible: [Cross]) -> Plan {
+  claim identical(result.season, season)
+
+  // Taking the best crosses first can spend the flowers of the only partner that another plant has.
+  best_first = plan_from(season, possible)
+  if best_first.is_full() { best_first } else { plan_from(season, longest_list(season, possible)) }
+}
+
+// Takes each of the crosses that still fits.
+fn plan_from(season: Season, crosses: [Cross]) -> Plan {
   claim identical(result.season, season)
 
   var plan = Plan(season)
-  for cross in possible { _ = plan.add(cross) }
-  if not plan.is_full() { make_room(edit plan, possible, edit rng) }
+  for cross in crosses { _ = plan.add(cross) }
   plan
 }
 
-// Taking the best crosses first can spend the flowers of the only partner that another plant has.
-// So this keeps breaking up a cross and offering its parents other partners. The list grows if both
-// find one. If just one does, the spare flower has moved to another plant, which may help later.
-fn make_room(edit plan: Plan, possible: [Cross], edit rng: random.Rng) {
-  var partners = List.filled(plan.season.plants.size, List<Size>())
-  for cross in possible {
-    partners[cross.mother].push(cross.father)
-    partners[cross.father].push(cross.mother)
+// Returns as many of the possible crosses as there are flowers for, in the same order.
+//
+// It's a maximum matching, in a graph with a node for each flower and two for each cross. A cross's
+// two ends are joined to each other, and each to one parent's flowers. A cross that's made matches
+// both ends to flowers, which counts twice. Any other counts once, since its ends can match each
+// other. So the largest matching makes the most crosses.
+fn longest_list(season: Season, possible: [Cross]) -> List<Cross> {
+  var edges = List<(Int, Int)>(), ends_by_plant = List.filled(season.plants.size, List<Int>())
+  for at, cross in possible {
+    edges.push((2 * at, 2 * at + 1))
+    ends_by_plant[cross.mother].push(2 * at)
+    ends_by_plant[cross.father].push(2 * at + 1)
   }
 
-  for _ in 0..shuffles {
-    if plan.is_full() or plan.crosses.size == possible.size { return }
-
-    broken = plan.remove(rng.below(plan.crosses.size))
-    (a, b) = if rng.chance(0.5) {
-      (broken.mother, broken.father)
-    } else {
-      (broken.father, broken.mother)
+  first_flower = 2 * possible.size
+  var nodes = first_flower
+  for plant, ends in ends_by_plant {
+    for _ in 0..min(season.plants[plant].flowers, ends.size) {
+      for end in ends { edges.push((end, nodes)) }
+      nodes += 1
     }
-
-    pair_with_another(edit plan, a, partners[a], b, edit rng)
-    pair_with_another(edit plan, b, partners[b], a, edit rng)
-    _ = plan.add(broken)  // This is refused only if another cross has taken its place.
   }
-}
 
-fn pair_with_another(
-  edit plan: Plan,
-  plant: Size,
-  partners: [Size],
-  former: Size,
-  edit rng: random.Rng,
-) {
-  start = rng.below(partners.size)
-  for offset in 0..partners.size {
-    partner = partners[(start + offset) % partners.size]
-    if partner == former or not plan.has_spare_flower(partner) { continue }
-    if plan.add(plan.season.cross(plant, partner)) { return }
+  network = graph.Network.undirected(nodes, edges) else panic("a season's graph is far smaller")
+  has_flower = network.maximum_matching().map(mate => mate is some(node) and node >= first_flower)
+  var made = List<Cross>()
+  for at, cross in possible {
+    if has_flower[2 * at] and has_flower[2 * at + 1] { made.push(cross) }
   }
+
+  made
 }

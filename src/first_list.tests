@@ -1,10 +1,10 @@
+import random
 import time { Date }
 import ./fixtures { Sketch, every_list, march, plant, season_of }
 import ./season { Days, Plant, Relatedness, Score }
 
 fn first_crosses(season: Season) -> List<Cross> {
-  var rng = random.new(1)
-  first_list(season, season.possible_crosses(), edit rng).crosses
+  first_list(season, season.possible_crosses()).crosses
 }
 
 test "the best cross is given up when that makes room for two" {
@@ -29,6 +29,11 @@ test "room is found even if every cross of a long list has to change" {
   }
 
   expect first_crosses(season_of(plants, 48, related)).size == 48
+}
+
+test "a plant may have any number of flowers" {
+  plants = List.filled_by(3, at => plant("P{at}", 1, flowers: Size.largest()))
+  expect first_crosses(season_of(plants, 9)).size == 3
 }
 
 test "with no possible cross, the list is empty" {

@@ -12,7 +12,7 @@ pub fn choose(season: Season, steps: Size = 2_000_000) -> Plan {
 
   var rng = random.new(1)  // A fixed seed, so that the same input gives the same list.
   possible = season.possible_crosses()
-  start = Draft(first_list(season, possible, edit rng))
+  start = Draft(first_list(season, possible))
   var draft = anneal(start, possible, steps, edit rng)
   polish(edit draft, possible)
   draft.plan
