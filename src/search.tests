@@ -34,6 +34,18 @@ test "the same parents are paired so that their seedlings are least inbred" {
   expect Set.of(choose(season, steps: 0).crosses) == least_inbred
 }
 
+test "an exchange of partners that's refused doesn't hide one that's allowed" {
+  plants = [
+    plant("late", 1, 1, march(2, 2)),
+    plant("long", 1, 2, march(1, 2)),
+    plant("early", 1, 1, march(1, 1)),
+    plant("cousin", 1, 1, march(1, 1)),
+    plant("other cousin", 1, 1, march(1, 1)),
+  ]
+  season = season_of(plants, 3, [(3, 4, 0.125)])
+  expect choose(season, steps: 0).crosses.all(cross => season.relatedness_of(cross) == 0)
+}
+
 test "even with no annealing, no list that differs by one cross is better" (sketch: Sketch) {
   season = sketch.season()
   chosen = choose(season, steps: 0).crosses
