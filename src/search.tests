@@ -1,5 +1,5 @@
 import ./fixtures { PlantSketch, Sketch, every_list, march, plant, random_sketch, season_of }
-import ./season { Relatedness }
+import ./season { Relatedness, Score }
 
 // Orders lists from best to worst, in the slow and obvious way.
 fn rank(season: Season, crosses: [Cross]) -> (Int, Int, Int, Int) {
@@ -12,6 +12,10 @@ fn rank(season: Season, crosses: [Cross]) -> (Int, Int, Int, Int) {
     -parents.sum(parent => season.plants[parent].score.units),
     ancestry,
   )
+}
+
+fn within_pairs(season: Season, crosses: [Cross]) -> Int {
+  crosses.sum(cross => season.relatedness[cross.mother][cross.father].units)
 }
 
 fn best_rank(season: Season) -> (Int, Int, Int, Int) {
@@ -65,9 +69,55 @@ test "even with no annealing, no other pairing of two crosses' parents is less r
   for list in every_list(season) {
     changed = list.count(cross => not chosen.any(other => other.is_same_pair(cross)))
     if changed <= 2 and list.flat_map(cross => [cross.mother, cross.father]).sorted() == parents {
-      expect chosen.sum(cross => season.relatedness[cross.mother][cross.father].units)
-        <= list.sum(cross => season.relatedness[cross.mother][cross.father].units)
+      expect within_pairs(season, chosen) <= within_pairs(season, list)
     }
+  }
+}
+
+fn drawn_season(size: Size, crosses: Size, edit rng: random.Rng) -> Season {
+  plants = List.filled_by(size, at => {
+    first = rng.between(1, 20)
+    flowering = march(first, first + rng.between(2, 11))
+    plant("P{at}", Score.units(rng.below(9) * 500_000), rng.between(1, 4), flowering)
+  })
+
+  var related = List<(Int, Int, Relatedness)>()
+  for a in 0..size {
+    for b in 0..a {
+      related.push((a, b, Relatedness.units(rng.below(6) * 62_500)))
+    }
+  }
+
+  season_of(plants, crosses, related, Relatedness.units(rng.between(150_000, 250_000)))
+}
+
+// Returns each list that has one cross replaced, or the parents of two crosses paired another way.
+fn lists_one_exchange_from(season: Season, crosses: [Cross]) -> List<List<Cross>> {
+  possible = season.possible_crosses()
+  var lists = List<List<Cross>>()
+  for at, a in crosses {
+    others = crosses.filter(other => other != a)
+    lists.append(possible.map(fresh => others + [fresh]))
+    for b in crosses[..at] {
+      rest = others.filter(other => other != b)
+      lists.push(rest + [season.cross(a.mother, b.mother), season.cross(a.father, b.father)])
+      lists.push(rest + [season.cross(a.mother, b.father), season.cross(a.father, b.mother)])
+    }
+  }
+
+  lists.filter(list => {
+    var plan = Plan(season)
+    list.all(cross => plan.add(cross))
+  })
+}
+
+test "at real sizes, no single exchange would improve the list" (seed: u32) {
+  var rng = random.new(seed)
+  season = drawn_season(24, 24, edit rng)
+  chosen = choose(season, steps: each(0, 2000)).crosses
+  standing = (rank(season, chosen), within_pairs(season, chosen))
+  for list in lists_one_exchange_from(season, chosen) {
+    expect standing <= (rank(season, list), within_pairs(season, list))
   }
 }
 
