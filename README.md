@@ -103,4 +103,4 @@ the old list names only plants that exist.
 - A row's quality and relatedness, which parent is the mother, and the comparison's counts.
 - That a list is short only when there's no room for more.
 - How good the list is. It's compared with every possible list in seasons of six plants. In a larger
-  season the search may miss a better one.
+  season no single exchange would improve it, but the search may miss a better list.

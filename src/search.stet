@@ -52,14 +52,15 @@ fn has_flowers_for(plan: Plan, gone: Cross, fresh: Cross) -> Bool {
 fn improve_partners(edit draft: Draft) {
   claim draft.is_no_worse_than(old draft)
 
-  for i in 0..draft.plan.crosses.size {
+  // It walks a copy, since even a refused exchange may reorder the draft's crosses.
+  var crosses = draft.plan.crosses
+  for i in 0..crosses.size {
     for j in 0..i {
-      for exchange in partner_exchanges(
-        draft.plan.season,
-        draft.plan.crosses[i],
-        draft.plan.crosses[j],
-      ) {
-        if make_if_better(edit draft, exchange) { break }
+      for exchange in partner_exchanges(draft.plan.season, crosses[i], crosses[j]) {
+        if make_if_better(edit draft, exchange) {
+          crosses = draft.plan.crosses
+          break
+        }
       }
     }
   }
