@@ -155,6 +155,15 @@ test "a mistake in the file is reported, and no list is printed" with scenarios 
   })
 }
 
+test "a second row for a plant is refused, even with a zero-width space" with scenarios {
+  with_plants(garden + "\nChika\u{200b},,,8,2027-03-05,2027-03-25,1", () => {
+    expect run_command("plants.csv") == CommandResult {
+      exit_code: 2,
+      stderr: "crosses: line 9: there's already a row for Chika\u{200b}\n",
+    }
+  })
+}
+
 test "an impossible answer from Python is reported, and no list is printed" with scenarios {
   with_plants(garden, () => {
     old_module.OldModule.select.answer_next([(0, 5)])
