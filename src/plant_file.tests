@@ -47,6 +47,45 @@ test "two names that would be printed alike are one plant" {
   expect parse("{header}{first},,,,,,\nB,{second},,,,,").family_tree[1].mother == first
 }
 
+fn every_char_where(is_wanted: fn(Char) -> Bool) -> List<Char> {
+  var found = List<Char>()
+  for code in 0..0x11_0000 {
+    if Char.of(u32(code)) is some(c) and is_wanted(c) { found.push(c) }
+  }
+
+  found
+}
+
+fn is_one_plant(first: Str, second: Str) -> Bool {
+  complaint("{first},,,,,,\n{second},,,,,,").starts_with("line 3: there's already a row for ")
+    and complaint("{first},,,,,,\nChild,{second},,,,,") == "accepted"
+}
+
+test "no invisible character makes another plant, or a name by itself" {
+  // The table shows a symbol for the few that would turn its text round.
+  invisible = every_char_where(
+    c => unicode.is_default_ignorable(c)
+      and not unicode.format_table([["{c}"]], []).contains("\u{fffd}")
+  )
+  for c in invisible {
+    expect is_one_plant("Aka", "{c} A{c}ka {c}")
+    expect is_one_plant("が", "か{c}\u{3099}")
+    expect complaint("{c},,,,,,") == "line 2: the name is empty"
+  }
+}
+
+test "no kind or number of spaces makes another plant" {
+  for space in every_char_where(c => unicode.category(c) == :space_separator) {
+    expect is_one_plant("Beni hoppe", "Beni{space}hoppe")
+    expect is_one_plant("Beni\u{3000}hoppe", "Beni{space}{space}hoppe")
+  }
+}
+
+test "names that can be told apart are two plants" {
+  (first, second) = each(("G1 1", "G11"), ("G1①", "G11"), ("が", "か"), ("A", "A\u{202e}"))
+  expect complaint("{first},,,,,,\n{second},,,,,,") == "accepted"
+}
+
 test "a name that would be printed as nothing is refused" {
   expect complaint("\u{200e},,,,,,") == "line 2: the name is empty"
 }
