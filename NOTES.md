@@ -32,9 +32,9 @@
   together.
 - The list is in order of the first day on which each cross can be made.
 - The same plants and options give the same list, whatever the order of the rows.
-- Names that would be printed alike, apart from case and surrounding spaces, are the same plant.
-  Printing drops invisible direction marks, and shows every control character as one symbol. Two
-  rows for one plant are refused, and so is a plant that's its own ancestor.
+- Names are the same plant if they differ only in case, invisible characters, surrounding spaces, or
+  the kind or number of spaces between words. Every control character counts as the one symbol that
+  it's printed as. Two rows for one plant are refused, and so is a plant that's its own ancestor.
 - An unknown parent counts as unrelated to every other plant.
 - A candidate with 0 flowers is never in the new list, but may be in the old one.
 - Scores are rounded to six decimal places. Relatedness is rounded down, to six places for choosing

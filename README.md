@@ -98,7 +98,7 @@ In the search:
 the old list names only plants that exist.
 
 **Only tested:**
-- Reading the options and the file, and refusing two names that would be printed alike.
+- Reading the options and the file, and refusing two rows for one plant.
 - Python's relatedness values and old list.
 - A row's quality and relatedness, which parent is the mother, and the comparison's counts.
 - That a list is short only when there's no room for more.

@@ -108,9 +108,16 @@ fn family_tree_of(rows: [Row]) -> List<Lineage> {
   })
 }
 
-// Names are compared as the list prints them, since a table drops or replaces some characters. Two
-// plants that were printed alike would look like one plant with the same cross twice.
-fn plant_key(name: Str) -> Text { unicode.name_key(unicode.format_table([[name]], [])) }
+// Names are compared as they look in the list, where the table replaces some characters and others
+// can't be seen. Two plants that looked alike would be read as one plant with the same cross twice.
+fn plant_key(name: Str) -> Text {
+  var visible = ""
+  for c in unicode.format_table([[name]], []).chars {
+    if not unicode.is_default_ignorable(c) { visible.push_char(c) }
+  }
+
+  unicode.name_key(unicode.words(visible).join(" "))
+}
 
 // A parent needs a row of its own, since a misspelled one would make siblings look unrelated.
 fn find_parent(spellings: Map<Text, Text>, parent: Text?, line: Int) -> Text? {
