@@ -35,6 +35,11 @@ test "a spreadsheet's extra columns, spaces, capitals and empty rows are accepte
   expect file.family_tree[1].mother == "Nyoho"
 }
 
+test "two extra columns may have the same heading" {
+  file = parse("note,note,{header}sweet,firm,A,,,7,2027-03-01,2027-03-02,3")
+  expect file.candidates == [plant("A", 7, 3, march(1, 2))]
+}
+
 test "a mistake in the family tree is refused" {
   expect complaint("A,,,,,,\na,,,,,,") == "line 3: there's already a row for a"
   expect complaint("A,,Nyoho,,,,") == "line 2: the parent Nyoho has no row of its own"
