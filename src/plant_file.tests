@@ -1,3 +1,4 @@
+import random
 import ./fixtures { march, plant }
 
 const header = "name,mother,father,score,first_flower,last_flower,flowers\n"
@@ -38,6 +39,31 @@ test "a spreadsheet's extra columns, spaces, capitals and empty rows are accepte
 test "two extra columns may have the same heading" {
   file = parse("note,note,{header}sweet,firm,A,,,7,2027-03-01,2027-03-02,3")
   expect file.candidates == [plant("A", 7, 3, march(1, 2))]
+}
+
+test "other columns and the columns' order make no difference" (
+  extras: List<(Text, Text, u8)>,
+  seed: u32,
+) {
+  row = "A,,,7,2027-03-01,2027-03-02,3"
+  var cells = List.filled_by(7, at => [columns[at], row.split(',').list()[at]])
+  for (heading, value, times) in extras {
+    if columns.has(unicode.name_key(heading)) { continue }
+    for _ in 0..=times % 2 { cells.push([heading, value]) }
+  }
+
+  var rng = random.new(seed)
+  rng.shuffle(edit cells)
+  lines = [0, 1].map(
+    line => cells.map(column => "\"" + column[line].replace("\"", "\"\"") + "\"").join(",")
+  )
+  expect parse(lines.join("\n")) == parse(header + row)
+}
+
+test "a column that's read can't be there twice" {
+  column = columns[each(0..7)]
+  heading = each(column, " {column.upper_ascii()}")
+  expect parse("{heading},{header}") fails Mistake { line: 1, .. }
 }
 
 test "a mistake in the family tree is refused" {
