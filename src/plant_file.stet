@@ -21,6 +21,9 @@ const columns: List<Text> = [
   "name", "mother", "father", "score", "first_flower", "last_flower", "flowers",
 ]
 
+// A row as it's written, with a text for each heading.
+type Cells { line: Int, headings: [Text], texts: [Text] }
+
 type Row { line: Int, lineage: Lineage, candidate: Plant? }
 
 pub fn parse(text: Str) -> PlantFile {
@@ -37,38 +40,58 @@ pub fn parse(text: Str) -> PlantFile {
 }
 
 fn read_rows(text: Str) -> List<Row> {
-  var reader = csv.named_reader(text, ','), rows = List<Row>()
-  reader.rename_columns(name => unicode.name_key(name))
-  if columns.first_where(column => not reader.names.has(column)) is some(missing) {
-    fail mistake(reader, "there's no column named {missing}")
-  }
-
+  var reader = csv.reader(text, ','), rows = List<Row>()
+  headings = read_headings(edit reader)
   while reader.next() {
+    cells = Cells { line: reader.line, headings, texts: reader.row }
+    if cells.texts.size != headings.size {
+      fail mistake(cells, "a row has a different number of cells than the header")
+    }
+
     // A spreadsheet saves an empty row as a line of commas.
-    if reader.row.all(text_in_cell => unicode.trim(text_in_cell).is_empty()) { continue }
+    if cells.texts.all(text_in_cell => unicode.trim(text_in_cell).is_empty()) { continue }
 
-    name = cell(reader, "name") else ""
-    if plant_key(name).is_empty() { fail mistake(reader, "the name is empty") }
+    name = cell(cells, "name") else ""
+    if plant_key(name).is_empty() { fail mistake(cells, "the name is empty") }
 
-    lineage = Lineage { name, mother: cell(reader, "mother"), father: cell(reader, "father") }
-    rows.push(Row { line: reader.line, lineage, candidate: read_candidate(reader, name) })
+    lineage = Lineage { name, mother: cell(cells, "mother"), father: cell(cells, "father") }
+    rows.push(Row { line: cells.line, lineage, candidate: read_candidate(cells, name) })
   }
 
   rows
 }
 
+// csv.named_reader would refuse a repeated heading even in the columns that are ignored.
+fn read_headings(edit reader: csv.Reader) -> List<Text> {
+  headings: List<Text> = if reader.next() {
+    reader.row.map(name => unicode.name_key(name))
+  } else {
+    []
+  }
+
+  for column in columns {
+    match headings.count(heading => heading == column) {
+      0 => fail Mistake { line: reader.line, problem: "there's no column named {column}" }
+      1 => {}
+      else => fail Mistake { line: reader.line, problem: "two columns are named {column}" }
+    }
+  }
+
+  headings
+}
+
 // Returns none for an ancestor, which has no flowering dates or flowers, but may have a score.
-fn read_candidate(reader: csv.Reader, name: Str) -> Plant? {
-  if ["first_flower", "last_flower", "flowers"].all(column => cell(reader, column) is none) {
+fn read_candidate(cells: Cells, name: Str) -> Plant? {
+  if ["first_flower", "last_flower", "flowers"].all(column => cell(cells, column) is none) {
     return none
   }
 
-  score = read_cell(reader, "score", "a number, such as 7.5", parse_score)
-  first = read_cell(reader, "first_flower", "a date, such as 2027-03-01", text => Date.parse(text))
-  last = read_cell(reader, "last_flower", "a date, such as 2027-03-01", text => Date.parse(text))
+  score = read_cell(cells, "score", "a number, such as 7.5", parse_score)
+  first = read_cell(cells, "first_flower", "a date, such as 2027-03-01", text => Date.parse(text))
+  last = read_cell(cells, "last_flower", "a date, such as 2027-03-01", text => Date.parse(text))
   flowers =
-    read_cell(reader, "flowers", "a whole number, 0 or more", text => Size.of(try text.to_int()))
-  if last < first { fail mistake(reader, "last_flower is before first_flower") }
+    read_cell(cells, "flowers", "a whole number, 0 or more", text => Size.of(try text.to_int()))
+  if last < first { fail mistake(cells, "last_flower is before first_flower") }
 
   Plant { name, score, flowering: Days { first, last }, flowers }
 }
@@ -76,19 +99,19 @@ fn read_candidate(reader: csv.Reader, name: Str) -> Plant? {
 // Statistics programs print more decimal places than a Score has.
 fn parse_score(text: Str) -> Score? { Score.from_float(try text.to_float(), :half_even) }
 
-fn read_cell<T: Owned>(reader: csv.Reader, column: Str, expected: Str, read: fn(Str) -> T?) -> T {
-  text =
-    cell(reader, column) else fail mistake(reader, "{column} is empty, but a candidate needs it")
-  read(text) else fail mistake(reader, "{column} should be {expected}, not \"{text}\"")
+fn read_cell<T: Owned>(cells: Cells, column: Str, expected: Str, read: fn(Str) -> T?) -> T {
+  text = cell(cells, column) else fail mistake(cells, "{column} is empty, but a candidate needs it")
+  read(text) else fail mistake(cells, "{column} should be {expected}, not \"{text}\"")
 }
 
 // Returns none for an empty cell.
-fn cell(reader: csv.Reader, column: Str) -> Text? {
-  text = unicode.trim(reader.get(column) else panic("the header was checked"))
+fn cell(cells: Cells, column: Str) -> Text? {
+  at = cells.headings.find(column) else panic("the header was checked")
+  text = unicode.trim(cells.texts[at])
   if text.is_empty() { none } else { text }
 }
 
-fn mistake(reader: csv.Reader, problem: Str) -> Mistake { Mistake { line: reader.line, problem } }
+fn mistake(cells: Cells, problem: Str) -> Mistake { Mistake { line: cells.line, problem } }
 
 fn family_tree_of(rows: [Row]) -> List<Lineage> {
   var spellings = Map<Text, Text>()

@@ -3,8 +3,8 @@ import ./fixtures { march, plant }
 
 const header = "name,mother,father,score,first_flower,last_flower,flowers\n"
 
-fn complaint(rows: Str) -> Text {
-  _ = parse("{header}{rows}") catch e { return "{e}" }
+fn complaint(rows: Str, first_line: Str = header) -> Text {
+  _ = parse("{first_line}{rows}") catch e { return "{e}" }
   "accepted"
 }
 
@@ -63,7 +63,7 @@ test "other columns and the columns' order make no difference" (
 test "a column that's read can't be there twice" {
   column = columns[each(0..7)]
   heading = each(column, " {column.upper_ascii()}")
-  expect parse("{heading},{header}") fails Mistake { line: 1, .. }
+  expect complaint("", "{heading},{header}") == "line 1: two columns are named {column}"
 }
 
 test "a mistake in the family tree is refused" {
@@ -144,7 +144,9 @@ test "a file of the wrong shape is refused" {
     problem: "there's no column named score",
   }
 
-  expect complaint("A,,").starts_with("line 2: ")
+  for row in ["A,,", "A,,,,,,,"] {
+    expect complaint(row) == "line 2: a row has a different number of cells than the header"
+  }
 }
 
 test "a damaged file is read or refused, and never panics" (position: u8, inserted: Text) {
