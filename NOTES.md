@@ -11,6 +11,13 @@
    That never asks too much of a plant, but may use a good father less than it could be used.
 4. **What if the crosses that were asked for can't stay under the overall limit?** The number of
    crosses comes first. The least related list that was found is printed, with a warning.
+5. **Are names that only look alike the same plant?** They're taken to be two, such as G1 and its
+   full-width form Ｇ１, or names with a Latin and a Cyrillic A. So a plant that has a row under each
+   spelling can be used twice over, or crossed with itself. The alternative is to refuse the second
+   row, which would also refuse two real plants that are named that way.
+6. **Should a row with a score, but no dates or flowers, get a warning?** It's taken to be an
+   ancestor, so a candidate whose last three columns were forgotten is left out without a word. A
+   warning would also come for every ancestor that has kept its score.
 
 ## Rules that must always hold
 1. Two paired plants are in flower together on at least one day.

@@ -65,7 +65,8 @@ seconds, and from 4,000 about half a minute.
 
 ## What's proved
 The proofs start from the options and plants as they were read, and from Python's relatedness
-figures. They're about runs that finish, and don't rule out a crash.
+figures, rounded down to six decimal places. So a list that's less than a millionth over the overall
+limit can count as under it. The proofs are about runs that finish, and don't rule out a crash.
 
 In the new list, under the limits on the command line:
 - Paired plants are two different plants, flower together, and are under the pair limit.
@@ -77,10 +78,10 @@ In what's printed:
 - The crossing list has one row for each of those crosses and no other, in order of their first
   days. A row has its parents' names, and exactly the days on which both are in flower. The proof
   stops at the table's cells, which a library lines up.
-- Once the list is printed, the warning and exit code 1 come exactly when it's short, or its
-  unrounded overall relatedness is at or over the limit. The warning has a sentence for each of
-  those that applies. Otherwise the exit code is 0, with no warning. The proof stops where the
-  warning is handed over to be logged.
+- Once the list is printed, the warning and exit code 1 come exactly when it's short, or its overall
+  relatedness is at or over the limit. The warning has a sentence for each of those that applies.
+  Otherwise the exit code is 0, with no warning. The proof stops where the warning is handed over to
+  be logged.
 
 In the comparison:
 - The old module is given the same number of crosses and the same two limits.
@@ -88,8 +89,8 @@ In the comparison:
   Rounding them for printing, and putting them in the right column, is only tested.
 
 In the search:
-- An exchange replaces just the crosses that it names. It's refused only if it would break a rule,
-  and then it changes no cross.
+- An exchange replaces just the crosses that it names. The list refuses it only if it would break a
+  rule, and then no cross changes. That the search makes the exchanges that help is only tested.
 - The running totals that it judges a list by always match that list.
 - Neither annealing nor the exchanges after it leave a list shorter than they were given, or worse
   by the search's own ranking. That it ranks lists as NOTES.md says is only tested.
