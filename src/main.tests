@@ -195,3 +195,61 @@ test "the comparison shows where the old list couldn't have been made" with scen
       """)
   })
 }
+
+test "a row with only a score is an ancestor, and gets no warning" with scenarios {
+  plants = header + """
+    Old,,,9.9,,,
+    A,Old,,6,2027-03-01,2027-03-10,1
+    B,,,5,2027-03-01,2027-03-10,1
+    C,Old,,5.5,2027-03-01,2027-03-10,1
+    """
+  with_plants(plants, () => {
+    expect run_command("plants.csv --crosses 1 --overall-limit 0.9") == CommandResult {
+      stdout: """
+        Crossing list
+        #  Mother  Father  From        To          Quality  Relatedness
+        1  A       B       2027-03-01  2027-03-10    5.500       0.0000
+
+        Comparison                      Old list  New list
+        Crosses                                1         1
+        Expected quality                   5.500     5.500
+        Overall relatedness               0.5000    0.5000
+        Different parents                      2         2
+        Most crosses of one plant              1         1
+        Pairs never in flower together         0         0
+        Plants short of flowers                0         0
+
+        """,
+    }
+  })
+}
+
+test "the number of crosses comes before the overall limit" with scenarios {
+  plants = header + """
+    A,,,9,2027-03-01,2027-03-10,2
+    B,,,8,2027-03-01,2027-03-10,1
+    C,,,7,2027-03-01,2027-03-10,1
+    """
+  with_plants(plants, () => {
+    expect run_command("plants.csv --crosses 2 --overall-limit 0.3") == CommandResult {
+      exit_code: 1,
+      stdout: """
+        Crossing list
+        #  Mother  Father  From        To          Quality  Relatedness
+        1  A       B       2027-03-01  2027-03-10    8.500       0.0000
+        2  A       C       2027-03-01  2027-03-10    8.000       0.0000
+
+        Comparison                      Old list  New list
+        Crosses                                1         2
+        Expected quality                   8.500     8.250
+        Overall relatedness               0.5000    0.3750
+        Different parents                      2         3
+        Most crosses of one plant              1         2
+        Pairs never in flower together         0         0
+        Plants short of flowers                0         0
+
+        """,
+      stderr: "crosses: Found no list this long under the overall limit of 0.3. This one, at 0.3750, is the closest.\n",
+    }
+  })
+}
