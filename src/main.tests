@@ -253,3 +253,104 @@ test "the number of crosses comes before the overall limit" with scenarios {
     }
   })
 }
+
+test "a second row for a plant is refused, even with full-width digits" with scenarios {
+  plants = header + """
+    栃木27号,,,9,2027-03-01,2027-03-10,2
+    栃木２７号,,,9,2027-03-01,2027-03-10,2
+    B,,,5,2027-03-01,2027-03-10,2
+    """
+  with_plants(plants, () => {
+    expect run_command("plants.csv --crosses 3 --overall-limit 0.9") == CommandResult {
+      exit_code: 2,
+      stderr: "crosses: line 3: there's already a row for 栃木２７号\n",
+    }
+  })
+}
+
+test "an ancestor's row for a candidate is refused, even in half-width kana" with scenarios {
+  plants = header + """
+    ベニ,,,9,2027-03-01,2027-03-10,2
+    B,,,5,2027-03-01,2027-03-10,2
+    ﾍﾞﾆ,,,,,,
+    """
+  with_plants(plants, () => {
+    expect run_command("plants.csv --crosses 1 --overall-limit 0.9")
+      == CommandResult { exit_code: 2, stderr: "crosses: line 4: there's already a row for ﾍﾞﾆ\n" }
+  })
+}
+
+test "a parent is found in either width, and a plant is printed as its row spells it"
+    with scenarios {
+  plants = header + """
+    栃木27号,,,,,,
+    ベニ,,,,,,
+    Ｇ１－０１,栃木２７号,,9,2027-03-01,2027-03-10,1
+    G1-02,栃木27号,ﾍﾞﾆ,8,2027-03-01,2027-03-10,1
+    G1-03,ベニ,,7,2027-03-01,2027-03-10,1
+    G2-01,g1-01,,6,2027-03-01,2027-03-10,1
+    """
+  with_plants(plants, () => {
+    expect run_command("plants.csv --crosses 2 --overall-limit 0.9") == CommandResult {
+      stdout: """
+        Crossing list
+        #  Mother      Father  From        To          Quality  Relatedness
+        1  Ｇ１－０１  G1-03   2027-03-01  2027-03-10    8.000       0.0000
+        2  G1-02       G2-01   2027-03-01  2027-03-10    7.000       0.1250
+
+        Comparison                      Old list  New list
+        Crosses                                2         2
+        Expected quality                   7.500     7.500
+        Overall relatedness               0.3906    0.3906
+        Different parents                      4         4
+        Most crosses of one plant              1         1
+        Pairs never in flower together         0         0
+        Plants short of flowers                0         0
+
+        """,
+    }
+  })
+}
+
+test "a plant can't be its own mother in another width" with scenarios {
+  plants = header + """
+    G1,ｇ１,,9,2027-03-01,2027-03-10,2
+    B,,,5,2027-03-01,2027-03-10,2
+    """
+  with_plants(plants, () => {
+    expect run_command("plants.csv --crosses 1 --overall-limit 0.9")
+      == CommandResult { exit_code: 2, stderr: "crosses: a plant is its own ancestor: G1 > G1\n" }
+  })
+}
+
+test "names that are alike in other ways than width are different plants" with scenarios {
+  plants = header + """
+    G12,,,9,2027-03-01,2027-03-10,1
+    G1²,,,8,2027-03-01,2027-03-10,1
+    ベニ,,,7,2027-03-11,2027-03-20,1
+    べに,,,6,2027-03-11,2027-03-20,1
+    A1,,,5,2027-03-21,2027-03-30,1
+    A①,,,4,2027-03-21,2027-03-30,1
+    """
+  with_plants(plants, () => {
+    expect run_command("plants.csv --crosses 3 --overall-limit 0.9") == CommandResult {
+      stdout: """
+        Crossing list
+        #  Mother  Father  From        To          Quality  Relatedness
+        1  G12     G1²     2027-03-01  2027-03-10    8.500       0.0000
+        2  ベニ    べに    2027-03-11  2027-03-20    6.500       0.0000
+        3  A1      A①      2027-03-21  2027-03-30    4.500       0.0000
+
+        Comparison                      Old list  New list
+        Crosses                                3         3
+        Expected quality                   8.000     6.500
+        Overall relatedness               0.3333    0.1666
+        Different parents                      4         6
+        Most crosses of one plant              3         1
+        Pairs never in flower together         2         0
+        Plants short of flowers                1         0
+
+        """,
+    }
+  })
+}
