@@ -1,11 +1,5 @@
 # Notes
 
-## Open questions
-5. **Are names that only look alike the same plant?** They're taken to be two, such as G1 and its
-   full-width form Ｇ１, or names with a Latin and a Cyrillic A. So a plant that has a row under each
-   spelling can be used twice over, or crossed with itself. The alternative is to refuse the second
-   row, which would also refuse two real plants that are named that way.
-
 ## Rules that must always hold
 1. Two paired plants are in flower together on at least one day.
 2. Two paired plants are less related than the limit, and no plant is paired with itself.
@@ -14,6 +8,9 @@
 5. The list never has more crosses than we asked for, and says so when it has fewer or is over the
    overall limit. It has fewer only if no longer list keeps rules 1 to 4.
 6. The old list and the new one are measured in the same way.
+7. Two rows whose names are one plant are always refused.
+8. Changing the width of characters in a mother's or father's name never changes the answer for a
+   file that's accepted.
 
 ## Other rules
 - There are two limits. The pair limit is on the two plants of a cross, and the overall limit is on
@@ -32,9 +29,14 @@
   together.
 - The list is in order of the first day on which each cross can be made.
 - The same plants and options give the same list, whatever the order of the rows.
-- Names are the same plant if they differ only in case, invisible characters, surrounding spaces, or
-  the kind or number of spaces between words. Every control character counts as the one symbol that
-  it's printed as. Two rows for one plant are refused, and so is a plant that's its own ancestor.
+- Names are the same plant if they differ only in case, width, invisible characters, surrounding
+  spaces, or the kind or number of spaces between words. Every control character counts as the one
+  symbol that it's printed as. No other likeness makes two names one. That holds for a row's name,
+  mother and father, whether it's a candidate or an ancestor.
+- A character that Unicode gives as the full-width or half-width form of another counts as that
+  other one. A half-width kana with its voicing mark is the voiced kana, so ﾍﾞ is ベ, and isn't ヘ.
+  This is only for names, and not for headings, numbers, dates or options.
+- A plant that's its own ancestor is refused.
 - A row with a score but no dates or flowers is an ancestor, and gets no warning.
 - An unknown parent counts as unrelated to every other plant.
 - A candidate with 0 flowers is never in the new list, but may be in the old one.

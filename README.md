@@ -57,6 +57,12 @@ It's UTF-8 CSV with these columns, in any order. Other columns are ignored.
 Every parent needs its own row. Leave an unknown parent empty. An ancestor that isn't a candidate
 leaves the last three columns empty. `flowers` is how many crosses a plant can take part in.
 
+Names that differ only in width, case, invisible characters or the kind or number of spaces are one
+plant, such as g1-01 and Ｇ１－０１, or ベニ and ﾍﾞﾆ. A plant may have only one row, and is printed as
+that row spells it. No other likeness makes two names one: G12 and G1², A1 and A①, ベニ and べに, a
+Latin and a Cyrillic A, and a hyphen and the long-vowel mark ー all stay apart. So a plant that has a
+row under two such spellings is taken for two, and may be crossed with itself.
+
 ## How it chooses
 It takes the best crosses that fit. If those are too few, it finds the longest list that the rules
 allow, by a maximum matching. Then it exchanges single parents, whole pairs, and partners between
@@ -99,7 +105,8 @@ In the search:
 the old list names only plants that exist.
 
 **Only tested:**
-- Reading the options and the file, and refusing two rows for one plant.
+- Reading the options and the file. That includes which names are one plant, finding a parent's row,
+  and refusing two rows for one plant.
 - Python's relatedness values and old list.
 - A row's quality and relatedness, which parent is the mother, and the comparison's counts.
 - That a list is short only when there's no room for more.
