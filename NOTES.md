@@ -1,5 +1,11 @@
 # Notes
 
+## Open questions
+1. **Does it matter if a name has a kana voicing mark on a Greek letter with an iota subscript?** It's
+   taken not to. Ignoring case makes ᾳ the same as αι, but once the mark's width is ignored, Unicode
+   puts it on the α in ᾳﾞ and on the ι in αιﾞ. So those two are different plants, though they'd be one
+   by case alone.
+
 ## Rules that must always hold
 1. Two paired plants are in flower together on at least one day.
 2. Two paired plants are less related than the limit, and no plant is paired with itself.
