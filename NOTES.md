@@ -1,22 +1,23 @@
 # Notes
 
 ## Open questions
-1. **Does it matter if a name has a kana voicing mark on a Greek letter with an iota subscript?** It's
-   taken not to. Ignoring case makes ᾳ the same as αι, but once the mark's width is ignored, Unicode
-   puts it on the α in ᾳﾞ and on the ι in αιﾞ. So those two are different plants, though they'd be one
-   by case alone.
+None.
 
 ## Rules that must always hold
 1. Two paired plants are in flower together on at least one day.
 2. Two paired plants are less related than the limit, and no plant is paired with itself.
-3. No plant is in more crosses than it has flowers.
+3. No plant is in more crosses than it has flowers. Its made rows, failed rows and crosses still to
+   be made never add up to more than its flowers either.
 4. No cross is listed twice, even with mother and father reversed.
 5. The list never has more crosses than we asked for, and says so when it has fewer or is over the
-   overall limit. It has fewer only if no longer list keeps rules 1 to 4.
+   overall limit. It has fewer only if no longer list keeps rules 1 to 4, 9 and 10.
 6. The old list and the new one are measured in the same way.
 7. Two rows whose names are one plant are always refused.
 8. Changing the width of characters in a mother's or father's name never changes the answer for a
    file that's accepted.
+9. Every made or wanted cross is listed exactly once, even if that takes the list over the overall
+   limit.
+10. No cross still to be made is barred, or dated before `--today`.
 
 ## Other rules
 - There are two limits. The pair limit is on the two plants of a cross, and the overall limit is on
@@ -31,17 +32,27 @@
 - Both limits are strict: a value equal to a limit is over it. But a list that's less than a
   millionth over the overall limit may count as under it.
 - One shared day of flowering is enough, and both the first and last day count. Pollen isn't stored.
-- The plant that starts flowering later is the mother, or the higher-scoring one if they start
-  together.
-- The list is in order of the first day on which each cross can be made.
-- The same plants and options give the same list, whatever the order of the rows.
+- In a cross that the program chooses, the plant that starts flowering later is the mother, or the
+  higher-scoring one if they start together. `--today` doesn't change that.
+- A made cross has the mother and father of its first made row, and a wanted one those of its first
+  wanted row.
+- Made crosses are listed first, and then the others. Each group is in order of the printed From.
+  Ties go by the printed mother and then the father: the higher score first, and then by name.
+- The same plants and options give the same list, whatever the order of the plants file's rows.
+- The ranking, the overall limit, the warnings and the "New list" column are about the whole list,
+  with its made and wanted crosses. Each counts once there, and a failed row doesn't count.
+- The record's headings, other columns, blank rows and names are treated as in the plants file. So
+  it needs its headings even if it has no rows.
+- A refusal of the record names one mistake. A row that can't be read comes first, then the first
+  row that breaks a rule, then a plant with too few flowers, and last `--crosses`.
+- `--today` doesn't apply to a made cross, even one whose shared days are still to come.
 - Names are the same plant if they differ only in case, width, invisible characters, surrounding
   spaces, or the kind or number of spaces between words. Every control character counts as the one
   symbol that it's printed as. No other likeness makes two names one. That holds for a row's name,
   mother and father, whether it's a candidate or an ancestor.
 - A character that Unicode gives as the full-width or half-width form of another counts as that
   other one. A half-width kana with its voicing mark is the voiced kana, so ﾍﾞ is ベ, and isn't ヘ.
-  This is only for names, and not for headings, numbers, dates or options.
+  This is only for names, and not for headings, numbers, dates, statuses or options.
 - A plant that's its own ancestor is refused.
 - A row with a score but no dates or flowers is an ancestor, and gets no warning.
 - An unknown parent counts as unrelated to every other plant.
@@ -49,5 +60,5 @@
 - Scores are rounded to six decimal places. Relatedness is rounded down, to six places for choosing
   and four for printing.
 - The old module is a stand-in, python/oldcross.py, and README.md has to say so. It keeps the pair
-  limit, and ignores dates and flowers. It stops at the first cross that would take a list of the
-  wanted length to the overall limit.
+  limit, and ignores dates, flowers and the record. It stops at the first cross that would take a
+  list of the wanted length to the overall limit.
