@@ -8,6 +8,7 @@ import ./plant_file
 import ./report
 import ./search
 import ./season { CrossCount, Limits, Relatedness, Season }
+import ./sheet
 
 // Chooses a season's strawberry crosses.
 data Options {
@@ -116,7 +117,7 @@ fn main() -> u8 {
   exit = run(options) catch e {
     match e {
       io.Error(error) => complain(:bad_input, error.unquoted())
-      plant_file.Mistake(mistake) => complain(:bad_input, "{mistake}")
+      sheet.Mistake(mistake) => complain(:bad_input, "{mistake}")
       old_module.AncestryLoop(found) =>
         complain(:bad_input, "a plant is its own ancestor: {found.names.join(" > ")}")
       old_module.BadAnswer(_) => complain(:broke, "the Python module gave an impossible answer")

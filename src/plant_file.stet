@@ -1,8 +1,8 @@
 // Reads the breeders' CSV file, which has a row for each candidate and each ancestor.
-import csv
 import time { Date }
 import unicode
 import ./season { Days, Plant, Score }
+import ./sheet { Cells, Mistake, cell, mistake }
 
 // One plant's place in the family tree. A parent is none if it's unknown.
 pub data Lineage { name: Text, mother: Text?, father: Text? }
@@ -11,26 +11,14 @@ pub data Lineage { name: Text, mother: Text?, father: Text? }
 // tree is spelled as it is in its own row.
 pub data PlantFile { candidates: List<Plant>, family_tree: List<Lineage> }
 
-pub data Mistake { line: Int, problem: Text }
-
-Mistake is Shown {
-  fn text(self) -> Text { "line {@line}: {@problem}" }
-}
-
 const columns: List<Text> = [
   "name", "mother", "father", "score", "first_flower", "last_flower", "flowers",
 ]
 
-// A row as it's written, with a text for each heading.
-type Cells { line: Int, headings: [Text], texts: [Text] }
-
 type Row { line: Int, lineage: Lineage, candidate: Plant? }
 
 pub fn parse(text: Str) -> PlantFile {
-  rows = read_rows(text) catch csv.ParseError(e) {
-    fail Mistake { line: e.line, problem: "{e.kind.message()}" }
-  }
-
+  rows = sheet.read_rows(text, columns, read_row)
   PlantFile {
     candidates: rows
       .filter_map(row => row.candidate)
@@ -39,45 +27,12 @@ pub fn parse(text: Str) -> PlantFile {
   }
 }
 
-fn read_rows(text: Str) -> List<Row> {
-  var reader = csv.reader(text, ','), rows = List<Row>()
-  headings = read_headings(edit reader)
-  while reader.next() {
-    cells = Cells { line: reader.line, headings, texts: reader.row }
-    if cells.texts.size != headings.size {
-      fail mistake(cells, "a row has a different number of cells than the header")
-    }
+fn read_row(cells: Cells) -> Row {
+  name = cell(cells, "name") else ""
+  if plant_key(name).is_empty() { fail mistake(cells, "the name is empty") }
 
-    // A spreadsheet saves an empty row as a line of commas.
-    if cells.texts.all(text_in_cell => unicode.trim(text_in_cell).is_empty()) { continue }
-
-    name = cell(cells, "name") else ""
-    if plant_key(name).is_empty() { fail mistake(cells, "the name is empty") }
-
-    lineage = Lineage { name, mother: cell(cells, "mother"), father: cell(cells, "father") }
-    rows.push(Row { line: cells.line, lineage, candidate: read_candidate(cells, name) })
-  }
-
-  rows
-}
-
-// csv.named_reader would refuse a repeated heading even in the columns that are ignored.
-fn read_headings(edit reader: csv.Reader) -> List<Text> {
-  headings: List<Text> = if reader.next() {
-    reader.row.map(name => unicode.name_key(name))
-  } else {
-    []
-  }
-
-  for column in columns {
-    match headings.count(heading => heading == column) {
-      0 => fail Mistake { line: reader.line, problem: "there's no column named {column}" }
-      1 => {}
-      else => fail Mistake { line: reader.line, problem: "two columns are named {column}" }
-    }
-  }
-
-  headings
+  lineage = Lineage { name, mother: cell(cells, "mother"), father: cell(cells, "father") }
+  Row { line: cells.line, lineage, candidate: read_candidate(cells, name) }
 }
 
 // Returns none for an ancestor, which has no flowering dates or flowers, but may have a score.
@@ -103,15 +58,6 @@ fn read_cell<T: Owned>(cells: Cells, column: Str, expected: Str, read: fn(Str) -
   text = cell(cells, column) else fail mistake(cells, "{column} is empty, but a candidate needs it")
   read(text) else fail mistake(cells, "{column} should be {expected}, not \"{text}\"")
 }
-
-// Returns none for an empty cell.
-fn cell(cells: Cells, column: Str) -> Text? {
-  at = cells.headings.find(column) else panic("the header was checked")
-  text = unicode.trim(cells.texts[at])
-  if text.is_empty() { none } else { text }
-}
-
-fn mistake(cells: Cells, problem: Str) -> Mistake { Mistake { line: cells.line, problem } }
 
 fn family_tree_of(rows: [Row]) -> List<Lineage> {
   var spellings = Map<Text, Text>()
