@@ -3,11 +3,10 @@ import random
 import time { Date }
 import ./season { Cross, Days, Limits, Plant, Relatedness, Score, Season }
 
+pub fn day_in_march(day: Int) -> Date { Date.of(2027, 3, day) else panic("not a day in March") }
+
 pub fn march(first: Int, last: Int) -> Days {
-  Days {
-    first: Date.of(2027, 3, first) else panic("not a day in March"),
-    last: Date.of(2027, 3, last) else panic("not a day in March"),
-  }
+  Days { first: day_in_march(first), last: day_in_march(last) }
 }
 
 pub fn plant(name: Str, score: Score, flowers: Size = 9, flowering: Days = march(1, 31)) -> Plant {

@@ -1,6 +1,7 @@
 import cli
 import io
 import system
+import time { Date }
 import ./measures { is_too_related }
 import ./old_module
 import ./plan { Plan }
@@ -16,9 +17,10 @@ data Options {
   crosses: CrossCount = 24,           // how many crosses to make
   pair_limit: Relatedness = 0.25,     // two paired plants are less related than this
   overall_limit: Relatedness = 0.25,  // all the parents together should be less related than this
+  today: Date?,                       // plan no cross before this day, written like 2027-03-16
 }
 
-Options is cli.Cli { plants as "PLANTS" }
+Options is cli.Cli { plants as "PLANTS", today as "--today DATE" }
 
 table Exit   | code: u8 {
   done       | 0
@@ -32,6 +34,7 @@ fn read_season(options: Options) -> Season {
     result.limits.crosses == options.crosses
       and result.limits.pair == options.pair_limit
       and result.limits.overall == options.overall_limit
+      and result.today == options.today
   }
 
   claim if succeeds {
@@ -53,6 +56,7 @@ fn read_season(options: Options) -> Season {
       pair: options.pair_limit,
       overall: options.overall_limit,
     },
+    today: options.today,
   }
 }
 

@@ -354,3 +354,59 @@ test "names that are alike in other ways than width are different plants" with s
     }
   })
 }
+
+// Aki and Chie are half siblings, and Fuji flowers too late for Dai and Emi.
+const greenhouse = header + """
+  Old,,,,,,
+  Aki,Old,,9,2027-03-01,2027-03-20,3
+  Beni,,,8,2027-03-03,2027-03-22,3
+  Chie,Old,,7.4,2027-03-05,2027-03-25,2
+  Dai,,,6.6,2027-03-02,2027-03-09,2
+  Emi,,,5.2,2027-03-08,2027-03-12,2
+  Fuji,,,3.1,2027-03-15,2027-03-30,2
+  """
+
+test "no cross is dated before today, which the old list ignores" with scenarios {
+  with_plants(greenhouse, () => {
+    expect run_command("plants.csv --crosses 3 --overall-limit 0.9 --today 2027-03-22")
+      == CommandResult {
+        stdout: """
+          Crossing list
+          #  Mother  Father  From        To          Quality  Relatedness
+          1  Chie    Beni    2027-03-22  2027-03-22    7.700       0.0000
+          2  Fuji    Beni    2027-03-22  2027-03-22    5.550       0.0000
+          3  Fuji    Chie    2027-03-22  2027-03-25    5.250       0.0000
+
+          Comparison                      Old list  New list
+          Crosses                                3         3
+          Expected quality                   8.000     6.167
+          Overall relatedness               0.3055    0.3333
+          Different parents                      4         3
+          Most crosses of one plant              2         2
+          Pairs never in flower together         0         0
+          Plants short of flowers                0         0
+
+          """,
+      }
+  })
+}
+
+test "a day before any flower changes nothing, and one after the last leaves no cross"
+    with scenarios {
+  with_plants(greenhouse, () => {
+    expect run_command("plants.csv --today 0001-01-01") == run_command("plants.csv")
+    late = run_command("plants.csv --today 9999-12-31")
+    expect late.exit_code == 1 and late.stdout.starts_with("Crossing list\nNo crosses.\n")
+  })
+}
+
+test "a bad date is refused" with scenarios {
+  with_plants(greenhouse, () => {
+    for date in [
+      "", "2027-02-29", "2027-3-16", "2027/03/16", "20270316", "20893", "２０２７-03-16",
+    ] {
+      result = run_command("plants.csv --today={date}")
+      expect result.exit_code == 2 and result.stdout == "" and result.stderr.contains("--today")
+    }
+  })
+}

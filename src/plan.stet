@@ -1,5 +1,5 @@
 // A crossing list that can't break the breeders' rules, whatever the search does with it.
-import ./season { Cross, Season, is_sound }
+import ./season { Cross, Season, can_still_be_made, is_sound }
 
 pub type Plan {
   pub readonly season: read Season,
@@ -8,6 +8,8 @@ pub type Plan {
 }
   // Paired plants flower together, and are under the relatedness limit.
   claim every cross in @crosses { is_sound(@season, cross) }
+  // Neither of them has finished flowering.
+  claim every cross in @crosses { can_still_be_made(@season, cross) }
   // No plant is used more often than its flowers allow.
   claim every plant in 0..@season.plants.size {
     times_used(@crosses, plant) <= @season.plants[plant].flowers
@@ -31,7 +33,7 @@ spec fn are_distinct(a: Cross, b: Cross) -> Bool {
 // The breeders' rules again, for a list that isn't in a Plan.
 pub spec fn keeps_rules(season: Season, crosses: [Cross]) -> Bool {
   crosses.size <= season.limits.crosses
-    and (every cross in crosses { is_sound(season, cross) })
+    and (every cross in crosses { is_sound(season, cross) and can_still_be_made(season, cross) })
     and (every plant in 0..season.plants.size {
       times_used(crosses, plant) <= season.plants[plant].flowers
     })
@@ -52,6 +54,7 @@ proof fn each_cross_fits(season: Season, crosses: [Cross], at: Int) {
   spec cross = crosses[at]
   claim if keeps_rules(season, crosses) {
     is_sound(season, cross)
+      and can_still_be_made(season, cross)
       and times_used(crosses[..at], cross.mother) < season.plants[cross.mother].flowers
       and times_used(crosses[..at], cross.father) < season.plants[cross.father].flowers
       and every other in crosses[..at] { are_distinct(cross, other) }
@@ -78,6 +81,7 @@ pub fn Plan.add(edit self, cross: Cross) -> Bool {
   // A cross is refused only for a reason that the breeders gave.
   claim result
     == (is_sound(@season, cross)
+      and can_still_be_made(@season, cross)
       and old @crosses.size < @season.limits.crosses
       and times_used(old @crosses, cross.mother) < @season.plants[cross.mother].flowers
       and times_used(old @crosses, cross.father) < @season.plants[cross.father].flowers

@@ -1,4 +1,4 @@
-import ./fixtures { cross, march, plant, season_of }
+import ./fixtures { cross, day_in_march, march, plant, season_of }
 
 test "one shared day of flowering is enough, and none isn't" {
   season = season_of(
@@ -13,6 +13,18 @@ test "one shared day of flowering is enough, and none isn't" {
   expect plan.add(cross(0, 1))
   expect not plan.add(cross(0, 2))
   expect season.days_for(cross(0, 1)) == march(10, 10)
+}
+
+test "a cross can be made on its last shared day, and not on the day after" {
+  var season = season_of(
+    [plant("A", 1, 9, march(1, 9)), plant("B", 1, 9, march(1, 10)), plant("C", 1, 9, march(5, 20))],
+    5,
+  )
+  season.today = day_in_march(10)
+  var plan = Plan(season)
+  expect not plan.add(cross(0, 2)) and not plan.add(cross(2, 0))
+  expect plan.add(cross(1, 2))
+  expect season.days_left_for(cross(1, 2)) == march(10, 10)
 }
 
 test "a pair exactly at the limit is refused" {

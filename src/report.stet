@@ -3,7 +3,7 @@ import time { Date }
 import unicode
 import ./measures { Measures, is_too_related, measure, quality_of }
 import ./plan { Plan, keeps_rules, rules_ignore_order }
-import ./season { Cross, Days, Relatedness, Score, Season, is_sound }
+import ./season { Cross, Days, Relatedness, Score, Season }
 
 type Thousandths = Decimal(3)
 type TenThousandths = Decimal(4)
@@ -74,14 +74,16 @@ spec fn shows(row: [Text], number: Int, season: Season, cross: Cross) -> Bool {
     and row[0].bytes == signed_decimal(number)
     and row[1] == mother.name
     and row[2] == father.name
-    and row[3] == "{later(mother.flowering.first, father.flowering.first)}"
+    and row[3] == "{first_day(season, cross)}"
     and row[4] == "{earlier(mother.flowering.last, father.flowering.last)}"
 }
 
 spec fn first_day(season: Season, cross: Cross) -> Date {
-  require is_sound(season, cross)
+  require cross.mother < season.plants.size and cross.father < season.plants.size
 
-  later(season.plants[cross.mother].flowering.first, season.plants[cross.father].flowering.first)
+  first_shared =
+    later(season.plants[cross.mother].flowering.first, season.plants[cross.father].flowering.first)
+  if season.today is some(today) { later(first_shared, today) } else { first_shared }
 }
 
 spec fn earlier(a: Date, b: Date) -> Date {
@@ -158,7 +160,7 @@ pub fn shortfalls(plan: Plan) -> List<Text> {
 pub spec fn is_short(plan: Plan) -> Bool { plan.crosses.size < plan.season.limits.crosses }
 
 fn days_of(season: Season, cross: Cross) -> Days {
-  season.days_for(cross) else panic("the plants in a plan's cross flower together")
+  season.days_left_for(cross) else panic("a plan's cross has a day to be made on")
 }
 
 fn quality_text(quality: Score) -> Text {

@@ -20,9 +20,14 @@ pub type CrossCount = Int where it >= 1
 
 pub data Limits { crosses: CrossCount, pair: Relatedness, overall: Relatedness }
 
-// `relatedness` has a row and a column for each plant.
-pub data Season { plants: List<Plant>, relatedness: List<List<Relatedness>>, limits: Limits }
-  where is_symmetric(relatedness, plants.size)
+pub data Season {
+  plants: List<Plant>,
+  // A row and a column for each plant.
+  relatedness: List<List<Relatedness>>,
+  limits: Limits,
+  // If this is none, no day has passed.
+  today: Date? = none,
+} where is_symmetric(relatedness, plants.size)
 
 pub fn is_symmetric(rows: [List<Relatedness>], size: Int) -> Bool {
   rows.size == size and rows.all(row => row.size == size) and every a in 0..size {
@@ -64,6 +69,13 @@ pub fn Season.days_for(self, cross: Cross) -> Days? {
   @plants[cross.mother].flowering.shared_with(@plants[cross.father].flowering)
 }
 
+// Returns the shared days that haven't passed.
+pub fn Season.days_left_for(self, cross: Cross) -> Days? {
+  days = try @days_for(cross)
+  today = @today else return days
+  if days.last < today { none } else { days.shared_with(Days { first: today, last: days.last }) }
+}
+
 pub fn Season.relatedness_of(self, cross: Cross) -> Relatedness {
   @relatedness[cross.mother][cross.father]
 }
@@ -79,13 +91,21 @@ pub spec fn is_sound(season: Season, cross: Cross) -> Bool {
     and season.relatedness[cross.father][cross.mother] < season.limits.pair
 }
 
+// The further rules for a cross that's still to be made.
+pub spec fn can_still_be_made(season: Season, cross: Cross) -> Bool {
+  mother = season.plants.get(cross.mother) else return false
+  father = season.plants.get(cross.father) else return false
+  today = season.today else return true
+  today <= mother.flowering.last and today <= father.flowering.last
+}
+
 pub fn Season.allows(self, cross: Cross) -> Bool {
   require cross.mother < @plants.size and cross.father < @plants.size
-  claim result == is_sound(self, cross)
+  claim result == (is_sound(self, cross) and can_still_be_made(self, cross))
 
   cross.mother != cross.father
     and @relatedness_of(cross) < @limits.pair
-    and @days_for(cross) is not none
+    and @days_left_for(cross) is not none
 }
 
 // The sum of the parents' scores in millionths, which ranks crosses as their expected quality does.
