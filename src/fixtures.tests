@@ -1,6 +1,7 @@
 // Seasons for the tests of several modules.
 import random
 import time { Date }
+import ./record { Entry, Record, Status }
 import ./season { Cross, Days, Limits, Plant, Relatedness, Score, Season }
 
 pub fn day_in_march(day: Int) -> Date { Date.of(2027, 3, day) else panic("not a day in March") }
@@ -14,6 +15,14 @@ pub fn plant(name: Str, score: Score, flowers: Size = 9, flowering: Days = march
 }
 
 pub fn cross(mother: Size, father: Size) -> Cross { Cross { mother, father } }
+
+// Each row is a mother, a father and a status. The first is on line 2, below the headings.
+pub fn record_of(rows: [(Size, Size, Status)]) -> Record {
+  Record(List.filled_by(rows.size, at => {
+    (mother, father, status) = rows[at]
+    Entry { line: at + 2, cross: cross(mother, father), status }
+  }))
+}
 
 // The plants are unrelated, apart from the pairs in `related`.
 pub fn season_of(

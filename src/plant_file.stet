@@ -80,7 +80,7 @@ fn family_tree_of(rows: [Row]) -> List<Lineage> {
 // Names are compared as they look in the list, where the table replaces some characters and others
 // can't be seen. Two plants that looked alike would be read as one plant with the same cross twice.
 // Width doesn't count either. name_key then joins a kana and its voicing mark, so ﾍﾞ is ベ.
-fn plant_key(name: Str) -> Text {
+pub fn plant_key(name: Str) -> Text {
   var visible = ""
   for c in unicode.format_table([[name]], []).chars {
     if not unicode.is_default_ignorable(c) { visible.add(in_usual_width(c)) }

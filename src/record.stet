@@ -1,0 +1,70 @@
+// The breeders' record of the season so far, and what it settles about the list.
+import ./season { Cross }
+
+pub table Status | spends_flowers: Bool {
+  made           | true
+  failed         | true
+  wanted         | false
+  barred         | false
+}
+
+// One row of the record. A pair may have several, either way round.
+pub data Entry { line: Int, cross: Cross, status: Status } where cross.mother != cross.father
+
+pub type Record {
+  pub readonly entries: List<Entry>,
+  // The crosses that have to be in the list.
+  pub readonly fixed: List<Cross>,
+  // An index of the entries, since the search asks about millions of pairs.
+  statuses: Set<(Pair, Status)>,
+}
+  // Those are the made and wanted pairs, once each.
+  claim every entry in @entries {
+    if entry.status is :made | :wanted { @fixed.any(cross => cross.is_same_pair(entry.cross)) }
+  }
+  claim every cross in @fixed {
+    has_entry(@entries, cross, :made) or has_entry(@entries, cross, :wanted)
+  }
+  claim every i in 0..@fixed.size {
+    every j in 0..i { not @fixed[i].is_same_pair(@fixed[j]) }
+  }
+  claim every cross: Cross {
+    every status: Status {
+      @statuses.has((pair_of(cross), status)) == has_entry(@entries, cross, status)
+    }
+  }
+
+// Two plants, whichever is the mother.
+data Pair { low: Size, high: Size }
+
+fn pair_of(cross: Cross) -> Pair {
+  Pair { low: min(cross.mother, cross.father), high: max(cross.mother, cross.father) }
+}
+
+pub spec fn has_entry(entries: [Entry], cross: Cross, status: Status) -> Bool {
+  any entry in entries { entry.status == status and entry.cross.is_same_pair(cross) }
+}
+
+pub fn Record.new(entries: [Entry]) -> Record {
+  claim result.entries == entries
+
+  statuses = Set.of(entries.map(entry => (pair_of(entry.cross), entry.status)))
+  var fixed = List<Cross>(), listed = Set<Pair>()
+  for entry in entries {
+    pair = pair_of(entry.cross)
+    deciding: Status = if statuses.has((pair, :made)) { :made } else { :wanted }
+    if entry.status == deciding and not listed.has(pair) {
+      listed.add(pair)
+      fixed.push(entry.cross)
+    }
+  }
+
+  Record { entries, fixed, statuses }
+}
+
+// Whether any row for these two plants has this status.
+pub fn Record.says(self, cross: Cross, status: Status) -> Bool {
+  claim result == has_entry(@entries, cross, status)
+
+  @statuses.has((pair_of(cross), status))
+}
