@@ -45,6 +45,13 @@ pub spec fn has_entry(entries: [Entry], cross: Cross, status: Status) -> Bool {
   any entry in entries { entry.status == status and entry.cross.is_same_pair(cross) }
 }
 
+// A plant's made rows, its failed rows, and those of its crosses in a list that are still to be
+// made.
+pub spec fn flowers_needed(entries: [Entry], crosses: [Cross], plant: Int) -> Int {
+  entries.count(entry => entry.cross.has(plant) and entry.status is :made | :failed)
+    + crosses.count(cross => cross.has(plant) and not has_entry(entries, cross, :made))
+}
+
 pub fn Record.new(entries: [Entry]) -> Record {
   claim result.entries == entries
 
@@ -67,4 +74,26 @@ pub fn Record.says(self, cross: Cross, status: Status) -> Bool {
   claim result == has_entry(@entries, cross, status)
 
   @statuses.has((pair_of(cross), status))
+}
+
+// Returns how many of each plant's flowers are spent, or set aside for a wanted cross.
+pub fn Record.flowers_taken(self, plants: Size) -> List<Int> {
+  claim result.size == plants
+  claim every plant, taken in result { taken == flowers_needed(@entries, @fixed, plant) }
+
+  var taken = List.filled(plants, 0)
+  for entry in @entries {
+    if entry.status.spends_flowers { take_flowers(edit taken, entry.cross) }
+  }
+
+  for cross in @fixed {
+    if not @says(cross, :made) { take_flowers(edit taken, cross) }
+  }
+
+  taken
+}
+
+fn take_flowers(edit taken: [Int], cross: Cross) {
+  taken[cross.mother] += 1
+  taken[cross.father] += 1
 }

@@ -1,7 +1,7 @@
-// Reads the breeders' CSV record of crosses.
+// Reads the breeders' CSV record of crosses, and checks it against the season.
 import ./plant_file { plant_key }
 import ./record { Entry, Record, Status }
-import ./season { Cross, Plant }
+import ./season { Cross, Plant, Season, record_fits }
 import ./sheet { Cells, cell, mistake }
 
 const columns: List<Text> = ["mother", "father", "status"]
@@ -39,4 +39,45 @@ fn find_candidate(cells: Cells, column: Str, positions: Map<Text, Size>) -> Size
 
 fn filled_cell(cells: Cells, column: Str) -> Text {
   cell(cells, column) else fail mistake(cells, "{column} is empty")
+}
+
+// Refuses a record that no list could be built around.
+pub fn check(season: Season) {
+  claim succeeds == record_fits(season)
+
+  for entry in season.record.entries {
+    if broken_rule(season, entry) is some(problem) {
+      mother = season.plants[entry.cross.mother].name
+      father = season.plants[entry.cross.father].name
+      fail BadRecord { problem: "line {entry.line}: {mother} and {father} {problem}" }
+    }
+  }
+
+  taken = season.record.flowers_taken(season.plants.size)
+  for at, plant in season.plants {
+    if taken[at] > plant.flowers {
+      needed = taken[at].with_noun("flower", "flowers")
+      fail BadRecord { problem: "{plant.name} needs {needed}, but has {plant.flowers}" }
+    }
+  }
+
+  fixed = season.record.fixed.size
+  if fixed > season.limits.crosses {
+    fail BadRecord {
+      problem: "{fixed} crosses are made or wanted, but --crosses is {season.limits.crosses}",
+    }
+  }
+}
+
+// Returns the rest of a sentence that begins with the two plants.
+fn broken_rule(season: Season, entry: Entry) -> Text? {
+  cross = entry.cross
+  if entry.status is :failed | :barred { return none }
+  if season.days_for(cross) is none { return "never flower together" }
+  if season.relatedness_of(cross) >= season.limits.pair { return "aren't under the pair limit" }
+
+  if season.record.says(cross, :made) { return none }
+  if season.record.says(cross, :barred) { return "are wanted, but also barred" }
+  if season.days_left_for(cross) is none { return "are wanted, but their shared days have passed" }
+  none
 }

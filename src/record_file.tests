@@ -1,4 +1,4 @@
-import ./fixtures { cross, plant }
+import ./fixtures { cross, day_in_march, march, plant, season_of }
 
 const header = "mother,father,status\n"
 
@@ -46,4 +46,53 @@ test "a damaged record is read or refused, and never panics" (position: u8, inse
   at = Int(position) % text.size
   answer = complaint("{text[..at]}{inserted}{text[at..]}")
   expect answer == "accepted" or answer.starts_with("line ")
+}
+
+// It's March 11. A has finished flowering, D hasn't begun, and B and D are half siblings.
+fn verdict(rows: Str, crosses: Size = 2) -> Text {
+  plants = [
+    plant("A", 1, 2, march(1, 10)),
+    plant("B", 1, 9, march(1, 20)),
+    plant("C", 1, 3, march(5, 11)),
+    plant("D", 1, 9, march(12, 20)),
+    plant("E", 1, 0),
+  ]
+  var season = season_of(plants, crosses, [(1, 3, 0.25)])
+  season.today = day_in_march(11)
+  season.record = parse(header + rows, plants)
+  check(season) catch e { return e.problem }
+  "accepted"
+}
+
+test "only a made or wanted pair has to flower together and be under the pair limit" {
+  for status in ["made", "wanted"] {
+    expect verdict("A,B,made\nC,D,{status}") == "line 3: C and D never flower together"
+    expect verdict("D,B,{status}") == "line 2: D and B aren't under the pair limit"
+  }
+
+  expect verdict("C,D,failed\nC,D,barred\nD,B,failed\nD,B,barred") == "accepted"
+}
+
+test "a wanted pair can't be barred or too late, unless it's made" {
+  expect verdict("B,C,wanted\nC,B,barred") == "line 2: B and C are wanted, but also barred"
+  expect verdict("C,B,barred\nB,C,wanted") == "line 3: B and C are wanted, but also barred"
+  expect verdict("A,B,wanted") == "line 2: A and B are wanted, but their shared days have passed"
+  expect verdict("B,C,wanted") == "accepted"
+  expect verdict("A,B,wanted\nA,B,barred\nB,A,made") == "accepted"
+}
+
+test "each made or failed row spends a flower, and a wanted pair one in all" {
+  expect verdict("A,B,made\nB,A,made\nA,B,wanted\nA,E,barred") == "accepted"
+  expect verdict("A,B,made\nB,A,made\nB,A,failed") == "A needs 3 flowers, but has 2"
+
+  wanted_again = "B,C,failed\nB,C,failed\nB,C,wanted\nC,B,wanted"
+  expect verdict(wanted_again) == "accepted"
+  expect verdict("{wanted_again}\nA,C,made") == "C needs 4 flowers, but has 3"
+  expect verdict("B,E,wanted") == "E needs 1 flower, but has 0"
+}
+
+test "a pair counts once toward the number of crosses, and a failed one doesn't" {
+  expect verdict("A,B,made\nB,A,made\nA,B,wanted\nB,C,failed", crosses: 1) == "accepted"
+  expect verdict("A,B,made\nB,C,wanted", crosses: 1)
+    == "2 crosses are made or wanted, but --crosses is 1"
 }

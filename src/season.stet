@@ -1,5 +1,6 @@
 // A season's candidates, how they're related, and which two of them may be crossed.
 import time { Date }
+import ./record { Record, flowers_needed, has_entry }
 
 // A breeding value for fruit quality, on any scale where higher is better.
 pub type Score = Decimal(6)
@@ -27,6 +28,7 @@ pub data Season {
   limits: Limits,
   // If this is none, no day has passed.
   today: Date? = none,
+  record: Record = Record([]),
 } where is_symmetric(relatedness, plants.size)
 
 pub fn is_symmetric(rows: [List<Relatedness>], size: Int) -> Bool {
@@ -95,8 +97,23 @@ pub spec fn is_sound(season: Season, cross: Cross) -> Bool {
 pub spec fn can_still_be_made(season: Season, cross: Cross) -> Bool {
   mother = season.plants.get(cross.mother) else return false
   father = season.plants.get(cross.father) else return false
-  today = season.today else return true
-  today <= mother.flowering.last and today <= father.flowering.last
+  has_passed =
+    season.today is some(today) and (mother.flowering.last < today or father.flowering.last < today)
+  not has_passed and not has_entry(season.record.entries, cross, :barred)
+}
+
+// The made and wanted crosses keep the rules by themselves, so a list can be built around them.
+pub spec fn record_fits(season: Season) -> Bool {
+  entries = season.record.entries
+  fixed = season.record.fixed
+  fixed.size <= season.limits.crosses
+    and (every cross in fixed {
+      is_sound(season, cross)
+        and (has_entry(entries, cross, :made) or can_still_be_made(season, cross))
+    })
+    and every plant in 0..season.plants.size {
+      flowers_needed(entries, fixed, plant) <= season.plants[plant].flowers
+    }
 }
 
 pub fn Season.allows(self, cross: Cross) -> Bool {
@@ -106,6 +123,7 @@ pub fn Season.allows(self, cross: Cross) -> Bool {
   cross.mother != cross.father
     and @relatedness_of(cross) < @limits.pair
     and @days_left_for(cross) is not none
+    and not @record.says(cross, :barred)
 }
 
 // The sum of the parents' scores in millionths, which ranks crosses as their expected quality does.
