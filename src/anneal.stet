@@ -16,7 +16,7 @@ const price_step = 1.001
 pub fn anneal(take start: Draft, possible: [Cross], steps: Size, edit rng: random.Rng) -> Draft {
   claim result.is_no_worse_than(old start)
 
-  if start.plan.crosses.is_empty() { return start }
+  if start.plan.new_crosses().is_empty() { return start }
 
   season = start.plan.season
   gap = F64(max(season.merit(possible[0]) - season.merit(possible[possible.size - 1]), 1))
@@ -50,14 +50,14 @@ pub fn anneal(take start: Draft, possible: [Cross], steps: Size, edit rng: rando
 // Picks an exchange at random, which the plan may yet refuse.
 fn propose(draft: Draft, possible: [Cross], edit rng: random.Rng) -> Exchange? {
   season = draft.plan.season
-  gone = try rng.choice(draft.plan.crosses)
+  gone = try rng.choice(draft.plan.new_crosses())
   match rng.below(4) {
     0 => :cross(gone, season.cross(gone.mother, rng.below(season.plants.size)))
     1 => :cross(gone, season.cross(gone.father, rng.below(season.plants.size)))
     // Drawing twice favors the better pairs.
     2 => :cross(gone, possible[rng.below(1 + rng.below(possible.size))])
     else => {
-      other = try rng.choice(draft.plan.crosses)
+      other = try rng.choice(draft.plan.new_crosses())
       if other == gone { none } else { partner_exchanges(season, gone, other)[rng.below(2)] }
     }
   }

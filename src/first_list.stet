@@ -1,4 +1,4 @@
-// Makes the list that the search starts from, with as many of the wanted crosses as can be made.
+// Makes the list that the search starts from, which is as near to full as the rules allow.
 import graph
 import ./plan { Plan }
 import ./season { Cross, Season }
@@ -35,10 +35,11 @@ fn longest_list(season: Season, possible: [Cross]) -> List<Cross> {
     ends_by_plant[cross.father].push(2 * at + 1)
   }
 
+  flowers = season.free_flowers()
   first_flower = 2 * possible.size
   var nodes = first_flower
   for plant, ends in ends_by_plant {
-    for _ in 0..min(season.plants[plant].flowers, ends.size) {
+    for _ in 0..min(flowers[plant], ends.size) {
       for end in ends { edges.push((end, nodes)) }
       nodes += 1
     }

@@ -83,25 +83,71 @@ pub fn Sketch.season(self) -> Season {
   season_of(plants, 1 + Int(@crosses) % 5, related, overall)
 }
 
-// Returns every list that keeps the rules. It's written from the spec, and doesn't use Plan.
+// Returns a small season that's under way, with a record that some list keeps to.
+pub fn mid_season(edit rng: random.Rng) -> Season {
+  var season = random_sketch(edit rng).season()
+  for edit candidate in season.plants { candidate.flowers += rng.below(3) }
+  if rng.chance(0.6) { season.today = day_in_march(rng.between(1, 7)) }
+
+  for _ in 0..rng.below(9) {
+    longer = with_random_row(season, edit rng)
+    if not every_list(longer).is_empty() { season = longer }
+  }
+
+  season
+}
+
+// The row is often for a pair that already has one.
+pub fn with_random_row(season: Season, edit rng: random.Rng) -> Season {
+  entries = season.record.entries
+  plants = season.plants.size
+  mother = rng.below(plants)
+  var pair = cross(mother, (mother + 1 + rng.below(plants - 1)) % plants)
+  if rng.choice(entries) is some(earlier) and rng.chance(0.3) {
+    pair = cross(earlier.cross.father, earlier.cross.mother)
+  }
+
+  entry = Entry { line: entries.size + 2, cross: pair, status: Status.all[rng.below(4)] }
+  Season { ..season, record: Record(entries + [entry]) }
+}
+
+// Returns every list that keeps the rules. It's written from the spec, and doesn't use Plan, or
+// anything of the record but its rows.
 pub fn every_list(season: Season) -> List<List<Cross>> {
-  var lists: List<List<Cross>> = [[]]
+  var lists: List<List<Cross>> = if has_room_for(season, []) { [[]] } else { [] }
   for a, mother in season.plants {
     for b, father in season.plants[..a] {
-      overlap = mother.flowering.first.through(mother.flowering.last)
-        .any(day => father.flowering.first <= day <= father.flowering.last)
-      if not overlap or season.relatedness[a][b] >= season.limits.pair { continue }
+      said = statuses_of(season, cross(a, b))
+      days = mother.flowering.first.through(mother.flowering.last)
+        .filter(day => father.flowering.first <= day <= father.flowering.last)
+      is_open = not said.has(:barred) and days.any(day => day >= (season.today else day))
+      may_list = not days.is_empty()
+        and season.relatedness[a][b] < season.limits.pair
+        and (said.has(:made) or is_open)
 
       longer = lists
-        .filter(
-          list => list.size < season.limits.crosses
-            and list.count(other => other.mother == a or other.father == a) < mother.flowers
-            and list.count(other => other.mother == b or other.father == b) < father.flowers
-        )
         .map(list => list + [cross(a, b)])
+        .filter(list => may_list and has_room_for(season, list))
+      if said.has(:made) or said.has(:wanted) { lists.clear() }
       lists.append(longer)
     }
   }
 
   lists
+}
+
+fn statuses_of(season: Season, pair: Cross) -> List<Status> {
+  season.record.entries
+    .filter(entry => entry.cross == pair or entry.cross == cross(pair.father, pair.mother))
+    .map(entry => entry.status)
+}
+
+fn has_room_for(season: Season, list: [Cross]) -> Bool {
+  pollinations = season.record.entries
+      .filter(entry => entry.status is :made | :failed)
+      .map(entry => entry.cross)
+    + list.filter(pair => not statuses_of(season, pair).has(:made))
+  list.size <= season.limits.crosses and every at, candidate in season.plants {
+    pollinations.count(pair => pair.mother == at or pair.father == at) <= candidate.flowers
+  }
 }

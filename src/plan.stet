@@ -1,5 +1,6 @@
 // A crossing list that can't break the breeders' rules, whatever the search does with it.
-import ./season { Cross, Season, can_still_be_made, is_sound }
+import ./record { flowers_needed, has_entry }
+import ./season { Cross, Season, can_still_be_made, is_sound, may_be_listed, record_fits }
 
 pub type Plan {
   pub readonly season: read Season,
@@ -8,11 +9,20 @@ pub type Plan {
 }
   // Paired plants flower together, and are under the relatedness limit.
   claim every cross in @crosses { is_sound(@season, cross) }
-  // Neither of them has finished flowering.
-  claim every cross in @crosses { can_still_be_made(@season, cross) }
+  // No cross that's still to be made is barred, or has a parent that has finished flowering.
+  claim every cross in @crosses {
+    has_entry(@season.record.entries, cross, :made) or can_still_be_made(@season, cross)
+  }
+  // The made and wanted crosses are always there.
+  claim @season.record.fixed.size <= @crosses.size
+    and @crosses[..@season.record.fixed.size] == @season.record.fixed
   // No plant is used more often than its flowers allow.
   claim every plant in 0..@season.plants.size {
     times_used(@crosses, plant) <= @season.plants[plant].flowers
+  }
+  // Nor does it run out once its made and failed rows are counted.
+  claim every plant in 0..@season.plants.size {
+    flowers_needed(@season.record.entries, @crosses, plant) <= @season.plants[plant].flowers
   }
   // No cross is there twice, either way round.
   claim every i in 0..@crosses.size {
@@ -20,7 +30,10 @@ pub type Plan {
   }
   claim @crosses.size <= @season.limits.crosses
   claim @flowers_used.size == @season.plants.size
-  claim every plant, used in @flowers_used { used == times_used(@crosses, plant) }
+  claim every plant, used in @flowers_used {
+    used == flowers_needed(@season.record.entries, @crosses, plant)
+      and times_used(@crosses, plant) <= used
+  }
 
 spec fn times_used(crosses: [Cross], plant: Int) -> Int {
   crosses.count(cross => cross.mother == plant or cross.father == plant)
@@ -33,13 +46,19 @@ spec fn are_distinct(a: Cross, b: Cross) -> Bool {
 // The breeders' rules again, for a list that isn't in a Plan.
 pub spec fn keeps_rules(season: Season, crosses: [Cross]) -> Bool {
   crosses.size <= season.limits.crosses
-    and (every cross in crosses { is_sound(season, cross) and can_still_be_made(season, cross) })
+    and (every cross in crosses { may_be_listed(season, cross) })
     and (every plant in 0..season.plants.size {
-      times_used(crosses, plant) <= season.plants[plant].flowers
+      flowers_needed(season.record.entries, crosses, plant) <= season.plants[plant].flowers
     })
     and every i in 0..crosses.size {
       every j in 0..i { are_distinct(crosses[i], crosses[j]) }
     }
+}
+
+spec fn has_flower_left(season: Season, crosses: [Cross], plant: Int) -> Bool {
+  require 0 <= plant < season.plants.size
+
+  flowers_needed(season.record.entries, crosses, plant) < season.plants[plant].flowers
 }
 
 pub proof fn rules_ignore_order(season: Season, a: [Cross], b: [Cross]) {
@@ -55,8 +74,8 @@ proof fn each_cross_fits(season: Season, crosses: [Cross], at: Int) {
   claim if keeps_rules(season, crosses) {
     is_sound(season, cross)
       and can_still_be_made(season, cross)
-      and times_used(crosses[..at], cross.mother) < season.plants[cross.mother].flowers
-      and times_used(crosses[..at], cross.father) < season.plants[cross.father].flowers
+      and has_flower_left(season, crosses[..at], cross.mother)
+      and has_flower_left(season, crosses[..at], cross.father)
       and every other in crosses[..at] { are_distinct(cross, other) }
   }
 
@@ -64,9 +83,19 @@ proof fn each_cross_fits(season: Season, crosses: [Cross], at: Int) {
   prove crosses == crosses[..at] + [cross] + crosses[at + 1..]
 }
 
+// Starts with the made and wanted crosses.
 pub fn Plan.new(season: Season) -> Plan {
-  Plan { season, crosses: [], flowers_used: List.filled(season.plants.size, 0) }
+  proved require record_fits(season)
+
+  Plan {
+    season,
+    crosses: season.record.fixed,
+    flowers_used: season.record.flowers_taken(season.plants.size),
+  }
 }
+
+// The crosses that the program chose, and may exchange.
+pub fn Plan.new_crosses(self) -> [Cross] { @crosses[@season.record.fixed.size..] }
 
 pub fn Plan.is_full(self) -> Bool { @crosses.size == @season.limits.crosses }
 
@@ -83,8 +112,8 @@ pub fn Plan.add(edit self, cross: Cross) -> Bool {
     == (is_sound(@season, cross)
       and can_still_be_made(@season, cross)
       and old @crosses.size < @season.limits.crosses
-      and times_used(old @crosses, cross.mother) < @season.plants[cross.mother].flowers
-      and times_used(old @crosses, cross.father) < @season.plants[cross.father].flowers
+      and has_flower_left(@season, old @crosses, cross.mother)
+      and has_flower_left(@season, old @crosses, cross.father)
       and every other in old @crosses { are_distinct(cross, other) })
 
   fits = not @is_full()
@@ -102,7 +131,7 @@ pub fn Plan.add(edit self, cross: Cross) -> Bool {
 
 // The last cross moves into the gap.
 pub fn Plan.remove(edit self, at: Size) -> Cross {
-  require at < @crosses.size
+  require @season.record.fixed.size <= at < @crosses.size
   claim result == (old @crosses)[at]
   claim @crosses == (old @crosses).swap_removed(at)
 
@@ -123,9 +152,13 @@ pub fn Plan.exchange(edit self, gone: [Cross], fresh: [Cross]) -> Bool {
     is_permutation(@crosses, old @crosses)
   }
 
-  // An exchange is refused only if the list that it would leave breaks a rule.
+  // An exchange is refused only if it takes out a made or wanted cross, or the list that it would
+  // leave breaks a rule.
   claim result
+    or gone.any(cross => @season.record.fixed.has(cross))
     or not keeps_rules(@season, (old @crosses).filter(cross => not gone.has(cross)) + fresh)
+
+  if gone.any(cross => @season.record.fixed.has(cross)) { return false }
 
   for removed, cross in gone {
     invariant is_permutation(@crosses + gone[..removed], old @crosses)

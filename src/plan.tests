@@ -1,4 +1,5 @@
-import ./fixtures { cross, day_in_march, march, plant, season_of }
+import ./fixtures { cross, day_in_march, march, plant, record_of, season_of }
+import ./record { Status }
 
 test "one shared day of flowering is enough, and none isn't" {
   season = season_of(
@@ -77,4 +78,22 @@ test "an exchange is made whole or not at all" {
   expect plan.crosses == listed
   expect plan.exchange(listed, [cross(0, 3), cross(1, 2)])
   expect plan.crosses == [cross(0, 3), cross(1, 2)]
+}
+
+test "a made or wanted cross is there from the start, and can't be repeated or exchanged" {
+  var season = season_of([plant("A", 1), plant("B", 1), plant("C", 1)], 3)
+  season.record = record_of([(1, 0, each(Status.made, Status.wanted))])
+  var plan = Plan(season)
+  expect not plan.add(cross(0, 1))
+  expect not plan.exchange([cross(1, 0)], [cross(0, 2)])
+  expect plan.crosses == [cross(1, 0)] and plan.new_crosses().is_empty()
+}
+
+test "a failed pair may be tried again while its flowers last, and a barred one may not" {
+  var season = season_of([plant("A", 1, flowers: 2), plant("B", 1), plant("C", 1)], 3)
+  season.record = record_of([(0, 1, :failed), (1, 2, :barred)])
+  var plan = Plan(season)
+  expect not plan.add(cross(2, 1))
+  expect plan.add(cross(0, 1))
+  expect not plan.add(cross(0, 2))
 }

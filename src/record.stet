@@ -8,6 +8,9 @@ pub table Status | spends_flowers: Bool {
   barred         | false
 }
 
+// What a cross in the list is, going by all the rows for its pair.
+pub type Standing = made | wanted | new
+
 // One row of the record. A pair may have several, either way round.
 pub data Entry { line: Int, cross: Cross, status: Status } where cross.mother != cross.father
 
@@ -74,6 +77,10 @@ pub fn Record.says(self, cross: Cross, status: Status) -> Bool {
   claim result == has_entry(@entries, cross, status)
 
   @statuses.has((pair_of(cross), status))
+}
+
+pub fn Record.standing(self, cross: Cross) -> Standing {
+  if @says(cross, :made) { :made } else if @says(cross, :wanted) { :wanted } else { :new }
 }
 
 // Returns how many of each plant's flowers are spent, or set aside for a wanted cross.

@@ -1,4 +1,7 @@
-import ./fixtures { cross, day_in_march, march, plant, season_of }
+import random
+import ./fixtures {
+  cross, day_in_march, every_list, march, mid_season, plant, season_of, with_random_row,
+}
 
 const header = "mother,father,status\n"
 
@@ -95,4 +98,14 @@ test "a pair counts once toward the number of crosses, and a failed one doesn't"
   expect verdict("A,B,made\nB,A,made\nA,B,wanted\nB,C,failed", crosses: 1) == "accepted"
   expect verdict("A,B,made\nB,C,wanted", crosses: 1)
     == "2 crosses are made or wanted, but --crosses is 1"
+}
+
+test "a record is refused exactly when no list could keep to it" (seed: u32) {
+  var rng = random.new(seed)
+  season = with_random_row(mid_season(edit rng), edit rng)
+  if every_list(season).is_empty() {
+    expect check(season) fails BadRecord { .. }
+  } else {
+    check(season)
+  }
 }

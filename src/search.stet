@@ -24,7 +24,7 @@ fn polish(edit draft: Draft, possible: [Cross]) {
 
   loop {
     before = draft.totals
-    for cross in copy draft.plan.crosses { improve_cross(edit draft, cross, possible) }
+    for cross in copy draft.plan.new_crosses() { improve_cross(edit draft, cross, possible) }
     improve_partners(edit draft)
     if draft.totals == before { return }
   }
@@ -53,12 +53,12 @@ fn improve_partners(edit draft: Draft) {
   claim draft.is_no_worse_than(old draft)
 
   // It walks a copy, since even a refused exchange may reorder the draft's crosses.
-  var crosses = draft.plan.crosses
+  var crosses = copy draft.plan.new_crosses()
   for i in 0..crosses.size {
     for j in 0..i {
       for exchange in partner_exchanges(draft.plan.season, crosses[i], crosses[j]) {
         if make_if_better(edit draft, exchange) {
-          crosses = draft.plan.crosses
+          crosses = draft.plan.new_crosses()
           break
         }
       }

@@ -1,4 +1,6 @@
-import ./fixtures { PlantSketch, Sketch, every_list, march, plant, random_sketch, season_of }
+import ./fixtures {
+  PlantSketch, Sketch, every_list, march, mid_season, plant, random_sketch, season_of,
+}
 import ./season { Relatedness, Score }
 
 // Orders lists from best to worst, in the slow and obvious way.
@@ -19,7 +21,7 @@ fn within_pairs(season: Season, crosses: [Cross]) -> Int {
 }
 
 fn best_rank(season: Season) -> (Int, Int, Int, Int) {
-  every_list(season).map(list => rank(season, list)).min() else panic("the empty list is one")
+  every_list(season).map(list => rank(season, list)).min() else panic("the record fits")
 }
 
 test "a champion is used as often as the overall limit allows" {
@@ -123,11 +125,19 @@ test "at real sizes, no single exchange would improve the list" (seed: u32) {
 
 // The short search only saves time. It misses in about one season in 20,000, and the command never
 // runs it, so a miss counts only if the full search misses too.
-test "in a small season, the list is the best of all" (sketch: Sketch) {
-  season = sketch.season()
+fn expect_best_list(season: Season) {
   best = best_rank(season)
   short = rank(season, choose(season, steps: 20_000).crosses)
   expect best == if short == best { short } else { rank(season, choose(season).crosses) }
+}
+
+test "in a small season, the list is the best of all" (sketch: Sketch) {
+  expect_best_list(sketch.season())
+}
+
+test "in a small season that's under way, the whole list is the best of all" (seed: u32) {
+  var rng = random.new(seed)
+  expect_best_list(mid_season(edit rng))
 }
 
 // These seasons are the same on every run, so this notices a weaker search and can't be unlucky.

@@ -102,17 +102,18 @@ pub spec fn can_still_be_made(season: Season, cross: Cross) -> Bool {
   not has_passed and not has_entry(season.record.entries, cross, :barred)
 }
 
+pub spec fn may_be_listed(season: Season, cross: Cross) -> Bool {
+  is_sound(season, cross)
+    and (has_entry(season.record.entries, cross, :made) or can_still_be_made(season, cross))
+}
+
 // The made and wanted crosses keep the rules by themselves, so a list can be built around them.
 pub spec fn record_fits(season: Season) -> Bool {
-  entries = season.record.entries
   fixed = season.record.fixed
   fixed.size <= season.limits.crosses
-    and (every cross in fixed {
-      is_sound(season, cross)
-        and (has_entry(entries, cross, :made) or can_still_be_made(season, cross))
-    })
+    and (every cross in fixed { may_be_listed(season, cross) })
     and every plant in 0..season.plants.size {
-      flowers_needed(entries, fixed, plant) <= season.plants[plant].flowers
+      flowers_needed(season.record.entries, fixed, plant) <= season.plants[plant].flowers
     }
 }
 
@@ -131,13 +132,22 @@ pub fn Season.merit(self, cross: Cross) -> i128 {
   i128(@plants[cross.mother].score.units) + @plants[cross.father].score.units
 }
 
-// Returns each cross that could be made by itself, best first.
+// Returns how many flowers the record leaves each plant for new crosses.
+pub fn Season.free_flowers(self) -> List<Int> {
+  taken = @record.flowers_taken(@plants.size)
+  List.filled_by(@plants.size, plant => @plants[plant].flowers - taken[plant])
+}
+
+// Returns each new cross that could be made by itself, best first.
 pub fn Season.possible_crosses(self) -> List<Cross> {
+  flowers = @free_flowers()
   var crosses = List<Cross>()
-  for a, plant in @plants {
+  for a in 0..@plants.size {
     for b in a + 1..@plants.size {
       cross = @cross(a, b)
-      if plant.flowers > 0 and @plants[b].flowers > 0 and @allows(cross) { crosses.push(cross) }
+      if flowers[a] > 0 and flowers[b] > 0 and @allows(cross) and @record.standing(cross) == :new {
+        crosses.push(cross)
+      }
     }
   }
 
