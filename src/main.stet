@@ -6,17 +6,20 @@ import ./measures { is_too_related }
 import ./old_module
 import ./plan { Plan }
 import ./plant_file
+import ./record { Record }
+import ./record_file { BadRecord }
 import ./report
 import ./search
-import ./season { CrossCount, Limits, Relatedness, Season }
+import ./season { CrossCount, Limits, Plant, Relatedness, Season, record_fits }
 import ./sheet
 
 // Chooses a season's strawberry crosses.
 data Options {
   plants: cli.File,                   // a CSV file of the candidates and their ancestors
-  crosses: CrossCount = 24,           // how many crosses to make
+  crosses: CrossCount = 24,           // how many crosses to make in the whole season
   pair_limit: Relatedness = 0.25,     // two paired plants are less related than this
   overall_limit: Relatedness = 0.25,  // all the parents together should be less related than this
+  record: cli.File?,                  // a CSV file of the crosses made, failed, wanted or barred
   today: Date?,                       // plan no cross before this day, written like 2027-03-16
 }
 
@@ -46,9 +49,17 @@ fn read_season(options: Options) -> Season {
       and result.relatedness == rows
   }
 
+  claim if succeeds { record_fits(result) }
+  claim if succeeds and options.record is none { result.record.entries.is_empty() }
+  claim if succeeds and options.record is not none {
+    last record_file.parse(_, candidates) returned parsed
+      and candidates == result.plants
+      and result.record.entries == parsed.entries
+  }
+
   file = plant_file.parse(io.read_text(options.plants.path()))
   names = file.candidates.map(plant => plant.name)
-  Season {
+  season = Season {
     plants: file.candidates,
     relatedness: old_module.relatedness(file.family_tree, names),
     limits: Limits {
@@ -57,7 +68,17 @@ fn read_season(options: Options) -> Season {
       overall: options.overall_limit,
     },
     today: options.today,
+    record: read_record(options.record, file.candidates),
   }
+
+  record_file.check(season)
+  season
+}
+
+fn read_record(option: cli.File?, candidates: [Plant]) -> Record {
+  file = option else return Record([])
+  text = io.read_text(file.path()) catch e { fail BadRecord { problem: e.unquoted() } }
+  record_file.parse(text, candidates)
 }
 
 spec fn falls_short(plan: Plan) -> Bool {
@@ -68,7 +89,7 @@ fn run(options: Options) -> Exit {
   season = read_season(options)
   old_list = old_module.old_list(season)
   plan = search.choose(season)
-  io.write_stdout(report.page(plan, old_list)) catch e {
+  io.write_stdout(report.page(plan, old_list, with_status: options.record is not none)) catch e {
     return complain(:broke, "output was lost: {e}")
   }
 
@@ -97,7 +118,8 @@ fn main() -> u8 {
   claim before io.write_stdout(printed) {
     last search.choose returned plan
       and last old_module.old_list returned old_list
-      and printed == report.page(plan, old_list).bytes
+      and last cli.read<Options>(_, _, _, _, _) returned options
+      and printed == report.page(plan, old_list, options.record is not none).bytes
   }
 
   claim io.write_stdout.calls.size <= 1
@@ -122,6 +144,7 @@ fn main() -> u8 {
     match e {
       io.Error(error) => complain(:bad_input, error.unquoted())
       sheet.Mistake(mistake) => complain(:bad_input, "{mistake}")
+      BadRecord(bad) => complain(:bad_input, "in the record, {bad.problem}")
       old_module.AncestryLoop(found) =>
         complain(:bad_input, "a plant is its own ancestor: {found.names.join(" > ")}")
       old_module.BadAnswer(_) => complain(:broke, "the Python module gave an impossible answer")

@@ -1,6 +1,6 @@
 // A crossing list that can't break the breeders' rules, whatever the search does with it.
-import ./record { flowers_needed, has_entry }
-import ./season { Cross, Season, can_still_be_made, is_sound, may_be_listed, record_fits }
+import ./record { flowers_needed }
+import ./season { Cross, Season, can_still_be_made, is_made, is_sound, may_be_listed, record_fits }
 
 pub type Plan {
   pub readonly season: read Season,
@@ -10,9 +10,7 @@ pub type Plan {
   // Paired plants flower together, and are under the relatedness limit.
   claim every cross in @crosses { is_sound(@season, cross) }
   // No cross that's still to be made is barred, or has a parent that has finished flowering.
-  claim every cross in @crosses {
-    has_entry(@season.record.entries, cross, :made) or can_still_be_made(@season, cross)
-  }
+  claim every cross in @crosses { is_made(@season, cross) or can_still_be_made(@season, cross) }
   // The made and wanted crosses are always there.
   claim @season.record.fixed.size <= @crosses.size
     and @crosses[..@season.record.fixed.size] == @season.record.fixed

@@ -3,60 +3,85 @@ import time { Date }
 import unicode
 import ./measures { Measures, is_too_related, measure, quality_of }
 import ./plan { Plan, keeps_rules, rules_ignore_order }
-import ./season { Cross, Days, Relatedness, Score, Season }
+import ./record { has_entry }
+import ./season { Cross, Days, Relatedness, Score, Season, is_made }
 
 type Thousandths = Decimal(3)
 type TenThousandths = Decimal(4)
 
 const headings: List<Text> = ["#", "Mother", "Father", "From", "To", "Quality", "Relatedness"]
-const alignments: List<unicode.Align> = [:right, :left, :left, :left, :left, :right, :right]
+const alignments: List<unicode.Align> = [:right, :left, :left, :left, :left, :right, :right, :left]
 
-pub fn page(plan: Plan, old_list: [Cross]) -> Text {
-  claim result.starts_with(crossing_list(plan)) and result.ends_with(comparison(plan, old_list))
-  claim result.size == crossing_list(plan).size + 1 + comparison(plan, old_list).size
+pub fn page(plan: Plan, old_list: [Cross], with_status: Bool) -> Text {
+  claim result.starts_with(crossing_list(plan, with_status))
+    and result.ends_with(comparison(plan, old_list))
+  claim result.size == crossing_list(plan, with_status).size + 1 + comparison(plan, old_list).size
 
-  "{crossing_list(plan)}\n{comparison(plan, old_list)}"
+  "{crossing_list(plan, with_status)}\n{comparison(plan, old_list)}"
 }
 
-fn crossing_list(plan: Plan) -> Text {
+fn crossing_list(plan: Plan, with_status: Bool) -> Text {
   claim if plan.crosses.is_empty() {
     result == "Crossing list\nNo crosses.\n"
   } else {
-    result == "Crossing list\n" + unicode.format_table(crossing_rows(plan), alignments)
+    result == "Crossing list\n" + unicode.format_table(crossing_rows(plan, with_status), alignments)
   }
 
   if plan.crosses.is_empty() { return "Crossing list\nNo crosses.\n" }
-  "Crossing list\n" + unicode.format_table(crossing_rows(plan), alignments)
+  "Crossing list\n" + unicode.format_table(crossing_rows(plan, with_status), alignments)
 }
 
-fn crossing_rows(plan: Plan) -> List<List<Text>> {
+fn crossing_rows(plan: Plan, with_status: Bool) -> List<List<Text>> {
   // Below the headings, there's one row for each cross, and no other.
-  claim result.size == 1 + plan.crosses.size and result[0] == headings
-  claim every at, cross in in_date_order(plan) { shows(result[at + 1], at + 1, plan.season, cross) }
+  claim result.size == 1 + plan.crosses.size
+  claim result[0] == if with_status { headings + ["Status"] } else { headings }
+  claim every at, cross in in_date_order(plan) {
+    shows(result[at + 1], at + 1, plan.season, cross, with_status)
+  }
 
   by_date = in_date_order(plan)
-  [headings] + List.filled_by(by_date.size, at => crossing_row(at + 1, plan.season, by_date[at]))
+  top = if with_status { headings + ["Status"] } else { headings }
+  [top] + List.filled_by(
+    by_date.size,
+    at => crossing_row(at + 1, plan.season, by_date[at], with_status),
+  )
 }
 
-// Returns the crosses in the order in which they can first be made.
+// Returns the made crosses and then the others, each in order of their first days.
 fn in_date_order(plan: Plan) -> List<Cross> {
   claim is_permutation(result, plan.crosses)
   claim keeps_rules(plan.season, result) by {
     rules_ignore_order(plan.season, plan.crosses, result)
   }
 
-  claim every at in 1..result.size {
-    first_day(plan.season, result[at - 1]) <= first_day(plan.season, result[at])
-  }
+  claim every at in 1..result.size { may_precede(plan.season, result[at - 1], result[at]) }
 
-  plan.crosses.sorted_by(cross => (days_of(plan.season, cross).first, cross.mother, cross.father))
+  season = plan.season
+  plan.crosses.sorted_by(
+    cross => (
+      not season.record.says(cross, :made),
+      days_of(season, cross).first,
+      cross.mother,
+      cross.father,
+    )
+  )
 }
 
-fn crossing_row(number: Int, season: Season, cross: Cross) -> List<Text> {
-  claim shows(result, number, season, cross)
+spec fn may_precede(season: Season, a: Cross, b: Cross) -> Bool {
+  require season.has_parents_of([a, b])
+
+  if is_made(season, a) == is_made(season, b) {
+    first_day(season, a) <= first_day(season, b)
+  } else {
+    is_made(season, a)
+  }
+}
+
+fn crossing_row(number: Int, season: Season, cross: Cross, with_status: Bool) -> List<Text> {
+  claim shows(result, number, season, cross, with_status)
 
   days = days_of(season, cross)
-  [
+  var row: List<Text> = [
     "{number}",
     season.plants[cross.mother].name,
     season.plants[cross.father].name,
@@ -65,17 +90,25 @@ fn crossing_row(number: Int, season: Season, cross: Cross) -> List<Text> {
     quality_text(quality_of(season, cross)),
     relatedness_text(season.relatedness_of(cross)),
   ]
+  if with_status { row.push(season.record.standing(cross).name) }
+  row
 }
 
-spec fn shows(row: [Text], number: Int, season: Season, cross: Cross) -> Bool {
+spec fn shows(row: [Text], number: Int, season: Season, cross: Cross, with_status: Bool) -> Bool {
   mother = season.plants.get(cross.mother) else return false
   father = season.plants.get(cross.father) else return false
-  row.size == headings.size
+  row.size == headings.size + Int(with_status)
     and row[0].bytes == signed_decimal(number)
     and row[1] == mother.name
     and row[2] == father.name
     and row[3] == "{first_day(season, cross)}"
     and row[4] == "{earlier(mother.flowering.last, father.flowering.last)}"
+    and (not with_status or row[7] == status_word(season, cross))
+}
+
+spec fn status_word(season: Season, cross: Cross) -> Str {
+  if is_made(season, cross) { return "made" }
+  if has_entry(season.record.entries, cross, :wanted) { "wanted" } else { "new" }
 }
 
 spec fn first_day(season: Season, cross: Cross) -> Date {
@@ -83,7 +116,11 @@ spec fn first_day(season: Season, cross: Cross) -> Date {
 
   first_shared =
     later(season.plants[cross.mother].flowering.first, season.plants[cross.father].flowering.first)
-  if season.today is some(today) { later(first_shared, today) } else { first_shared }
+  if season.today is some(today) and not is_made(season, cross) {
+    later(first_shared, today)
+  } else {
+    first_shared
+  }
 }
 
 spec fn earlier(a: Date, b: Date) -> Date {
@@ -160,7 +197,13 @@ pub fn shortfalls(plan: Plan) -> List<Text> {
 pub spec fn is_short(plan: Plan) -> Bool { plan.crosses.size < plan.season.limits.crosses }
 
 fn days_of(season: Season, cross: Cross) -> Days {
-  season.days_left_for(cross) else panic("a plan's cross has a day to be made on")
+  days = if season.record.says(cross, :made) {
+    season.days_for(cross)
+  } else {
+    season.days_left_for(cross)
+  }
+
+  days else panic("a plan's cross has a day to be made on")
 }
 
 fn quality_text(quality: Score) -> Text {

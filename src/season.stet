@@ -93,6 +93,10 @@ pub spec fn is_sound(season: Season, cross: Cross) -> Bool {
     and season.relatedness[cross.father][cross.mother] < season.limits.pair
 }
 
+pub spec fn is_made(season: Season, cross: Cross) -> Bool {
+  has_entry(season.record.entries, cross, :made)
+}
+
 // The further rules for a cross that's still to be made.
 pub spec fn can_still_be_made(season: Season, cross: Cross) -> Bool {
   mother = season.plants.get(cross.mother) else return false
@@ -103,8 +107,7 @@ pub spec fn can_still_be_made(season: Season, cross: Cross) -> Bool {
 }
 
 pub spec fn may_be_listed(season: Season, cross: Cross) -> Bool {
-  is_sound(season, cross)
-    and (has_entry(season.record.entries, cross, :made) or can_still_be_made(season, cross))
+  is_sound(season, cross) and (is_made(season, cross) or can_still_be_made(season, cross))
 }
 
 // The made and wanted crosses keep the rules by themselves, so a list can be built around them.
