@@ -564,6 +564,16 @@ test "failed rows can leave the list short" with scenarios {
   })
 }
 
+test "a short list's warning mentions barred pairs, since they may be the cause" with scenarios {
+  with_record("mother,father,status\nChie,Fuji,barred\n", () => {
+    result = replan("--crosses 1 --today 2027-03-23")
+    expect result.exit_code == 1 and result.stdout.starts_with("Crossing list\nNo crosses.\n")
+    expect result.stderr
+      == "crosses: Found 0 of the 1 crosses wanted. Flowering dates, flowers and the pair limit left no room for more. "
+        + "Barred pairs weren't considered.\n"
+  })
+}
+
 test "a mistake in the record is reported as such, and no list is printed" with scenarios {
   (rows, problem) = each(
     ("Aki,Dai,failed\nDai,Beni,made\nChie,Dai,wanted\n", "Dai needs 3 flowers, but has 2"),

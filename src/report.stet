@@ -177,9 +177,11 @@ pub fn shortfalls(plan: Plan) -> List<Text> {
   limits = plan.season.limits
   var sentences = List<Text>()
   if not plan.is_full() {
+    has_bars = plan.season.record.entries.any(entry => entry.status == :barred)
     sentences.push(
       "Found {plan.crosses.size} of the {limits.crosses} crosses wanted. "
         + "Flowering dates, flowers and the pair limit left no room for more."
+        + if has_bars { " Barred pairs weren't considered." } else { "" }
     )
   }
 
