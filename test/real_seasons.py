@@ -1,7 +1,8 @@
 #!/usr/bin/env python3
-"""Runs the built program on made-up seasons, and checks what it prints against the input file."""
+"""Runs the built program on made-up seasons, and checks what it prints against the input files."""
 import csv
 import os
+import random
 import subprocess
 import sys
 from collections import Counter
@@ -12,19 +13,25 @@ from most_crosses import most_crosses
 from nursery import plants_csv
 
 
-def run(text, crosses, overall_limit, pair_limit=None):
+def run(text, crosses, overall_limit, pair_limit=None, record=(), today=""):
     with open("plants.csv", "w") as file:
         file.write(text)
     options = ["--crosses", str(crosses), "--overall-limit", str(overall_limit)]
     if pair_limit is not None:
         options += ["--pair-limit", str(pair_limit)]
+    if record:
+        with open("record.csv", "w") as file:
+            csv.writer(file).writerows([("mother", "father", "status"), *record])
+        options += ["--record", "record.csv"]
+    if today:
+        options += ["--today", today]
     return subprocess.run(
         [os.environ["PROGRAM"], "plants.csv", *options], capture_output=True, text=True, timeout=120
     )
 
 
-def check(text, crosses, overall_limit, exit_code, pair_limit=None):
-    result = run(text, crosses, overall_limit, pair_limit)
+def check(text, crosses, overall_limit, exit_code, pair_limit=None, record=(), today=""):
+    result = run(text, crosses, overall_limit, pair_limit, record, today)
     assert result.returncode == exit_code, result
     plants = {row["name"]: row for row in csv.DictReader(text.splitlines())}
     age = {name: at for at, name in enumerate(plants)}
@@ -42,19 +49,36 @@ def check(text, crosses, overall_limit, exit_code, pair_limit=None):
 
     limit = 0.25 if pair_limit is None else pair_limit
 
+    barred = {frozenset(row[:2]) for row in record if row[2] == "barred"}
+    fixed = {}
+    for status in ("made", "wanted"):
+        for row in record:
+            if row[2] == status:
+                fixed.setdefault(frozenset(row[:2]), row)
+
+    flowers = Counter({name: int(row["flowers"]) for name, row in plants.items() if row["flowers"]})
+    flowers.subtract(name for row in record if row[2] in ("made", "failed") for name in row[:2])
+    flowers.subtract(name for row in fixed.values() if row[2] == "wanted" for name in row[:2])
+
     def may_cross(a, b):
-        first = max(plants[a]["first_flower"], plants[b]["first_flower"])
+        if frozenset((a, b)) in barred or frozenset((a, b)) in fixed:
+            return False
+        first = max(plants[a]["first_flower"], plants[b]["first_flower"], today)
         last = min(plants[a]["last_flower"], plants[b]["last_flower"])
         return a != b and first <= last and related(a, b) < limit
 
     listing, comparison = result.stdout.split("\n\n")
     rows = [line.split() for line in listing.splitlines()[2:]]
-    for _, mother, father, first, last, quality, shown in rows:
+    for _, mother, father, first, last, quality, shown, *status in rows:
         scores = [float(plants[name]["score"]) for name in (mother, father)]
         assert abs(sum(scores) / 2 - float(quality)) < 0.000501
         starts = [plants[name]["first_flower"] for name in (mother, father)]
-        assert (starts[0], scores[0]) >= (starts[1], scores[1])
-        assert first == max(plants[name]["first_flower"] for name in (mother, father))
+        if frozenset((mother, father)) in fixed:
+            assert (mother, father, *status) == fixed[frozenset((mother, father))]
+        else:
+            assert status == (["new"] if record else []) and may_cross(mother, father)
+            assert (starts[0], scores[0]) >= (starts[1], scores[1])
+        assert first == (max(starts) if status == ["made"] else max(*starts, today))
         assert last == min(plants[name]["last_flower"] for name in (mother, father))
         assert first <= last and mother != father
         assert 0 <= related(mother, father) - float(shown) < 1e-4
@@ -64,10 +88,19 @@ def check(text, crosses, overall_limit, exit_code, pair_limit=None):
     assert all(uses <= int(plants[name]["flowers"]) for name, uses in Counter(parents).items())
     assert len({frozenset(row[1:3]) for row in rows}) == len(rows) <= crosses
 
+    new_rows = [row for row in rows if frozenset(row[1:3]) not in fixed]
+    assert len(rows) == len(fixed) + len(new_rows)
+    assert Counter(name for row in new_rows for name in row[1:3]) <= flowers
+
+    def place(row):
+        ranks = [(-float(plants[name]["score"]), name) for name in row[1:3]]
+        return row[-1] != "made", row[3], ranks
+
+    assert rows == sorted(rows, key=place)
+
     # The warning says that there was no room for more.
     if len(rows) < crosses:
-        flowers = {name: int(row["flowers"]) for name, row in plants.items() if row["flowers"]}
-        assert len(rows) == most_crosses(flowers, may_cross)
+        assert len(new_rows) == most_crosses(flowers, may_cross)
 
     new = {line.rsplit(None, 2)[0]: line.split()[-1] for line in comparison.splitlines()}
     quality = sum(float(plants[name]["score"]) for name in parents) / len(parents)
@@ -77,6 +110,21 @@ def check(text, crosses, overall_limit, exit_code, pair_limit=None):
     assert ("crosses wanted" in result.stderr) == (len(rows) < crosses)
     assert ("overall limit" in result.stderr) == (overall >= overall_limit)
     return result.stdout
+
+
+def work_from(printed, today, rng):
+    """Returns the rows that breeders who follow a printed list have recorded by today."""
+    record = []
+    for line in printed.split("\n\n")[0].splitlines()[2:]:
+        _, mother, father, first, *_, status = line.split()
+        if status == "made":
+            continue
+        if status == "wanted":
+            statuses = ["made"] if first < today else ["wanted"]
+        else:
+            statuses = ["made", "made", "failed"] if first < today else ["wanted", "barred"]
+        record.append((*rng.sample([mother, father], 2), rng.choice(statuses)))
+    return record
 
 
 small = plants_csv(1, founders=12, generations=2, per_generation=24, candidates=48)
@@ -94,6 +142,16 @@ for seed in range(2, 6):
     text = plants_csv(seed, founders=12, generations=2, per_generation=24, candidates=48)
     check(text, 999, 0.25, exit_code=1, pair_limit=0.125)
 
+# A season is replanned every few days. One has flowers to spare, and the other runs out.
+rng = random.Random(1)
+for crosses, exit_code in ((24, 0), (999, 1)):
+    record, latest = [], check(small, crosses, 0.3, exit_code)
+    for today in ("2027-03-08", "2027-03-13", "2027-03-18", "2027-03-23"):
+        record += work_from(latest, today, rng)
+        latest = check(small, crosses, 0.3, exit_code, record=record, today=today)
+
+check(small, 999, 0.25, exit_code=1, today="2027-03-25")
+
 # The order of the rows makes no difference.
 header, *lines = small.splitlines()
 assert run("\n".join([header, *reversed(lines)]), 36, 0.25).stdout == printed
@@ -106,4 +164,5 @@ lost = subprocess.run(command, stdout=writer, stderr=subprocess.PIPE, text=True,
 assert lost.returncode == 3 and lost.stderr.startswith("crosses: output was lost"), lost
 
 large = plants_csv(1, founders=40, generations=5, per_generation=600, candidates=1000)
-check(large, 60, 0.12, exit_code=0)
+record = work_from(check(large, 60, 0.12, exit_code=0), "2027-03-20", rng)
+check(large, 60, 0.12, exit_code=0, record=record, today="2027-03-20")
