@@ -1,10 +1,11 @@
 // Makes the list that the search starts from, which is as near to full as the rules allow.
 import graph
 import ./plan { Plan }
-import ./season { Cross, Season }
+import ./season { Cross, Season, record_fits }
 
 // `possible` is the season's possible crosses, best first.
 pub fn first_list(season: Season, possible: [Cross]) -> Plan {
+  proved require record_fits(season)
   claim identical(result.season, season)
 
   // Taking the best crosses first can spend the flowers of the only partner that another plant has.
@@ -14,6 +15,7 @@ pub fn first_list(season: Season, possible: [Cross]) -> Plan {
 
 // Takes each of the crosses that still fits.
 fn plan_from(season: Season, crosses: [Cross]) -> Plan {
+  proved require record_fits(season)
   claim identical(result.season, season)
 
   var plan = Plan(season)

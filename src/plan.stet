@@ -1,5 +1,5 @@
 // A crossing list that can't break the breeders' rules, whatever the search does with it.
-import ./record { flowers_needed }
+import ./record { Entry, flowers_needed }
 import ./season { Cross, Season, can_still_be_made, is_made, is_sound, may_be_listed, record_fits }
 
 pub type Plan {
@@ -64,12 +64,12 @@ pub proof fn rules_ignore_order(season: Season, a: [Cross], b: [Cross]) {
   claim if keeps_rules(season, a) { keeps_rules(season, b) }
 }
 
-// A list that keeps the rules can be built a cross at a time.
+// A list that keeps the rules can be built around its made crosses, a cross at a time.
 proof fn each_cross_fits(season: Season, crosses: [Cross], at: Int) {
   require 0 <= at < crosses.size
 
   spec cross = crosses[at]
-  claim if keeps_rules(season, crosses) {
+  claim if keeps_rules(season, crosses) and not is_made(season, cross) {
     is_sound(season, cross)
       and can_still_be_made(season, cross)
       and has_flower_left(season, crosses[..at], cross.mother)
@@ -79,6 +79,12 @@ proof fn each_cross_fits(season: Season, crosses: [Cross], at: Int) {
 
   // The cross itself takes a flower from each parent, so those before it must have left one.
   prove crosses == crosses[..at] + [cross] + crosses[at + 1..]
+}
+
+// No work that's done or promised goes missing from a plan, or is asked for again.
+pub proof fn made_and_wanted_are_listed_once(plan: Plan, entry: Entry) {
+  require plan.season.record.entries.has(entry), entry.status is :made | :wanted
+  claim plan.crosses.count(cross => not are_distinct(cross, entry.cross)) == 1
 }
 
 // Starts with the made and wanted crosses.

@@ -31,6 +31,10 @@ pub type Record {
   claim every i in 0..@fixed.size {
     every j in 0..i { not @fixed[i].is_same_pair(@fixed[j]) }
   }
+  // Each of them takes at least one flower of each parent.
+  claim every plant: Int {
+    @fixed.count(cross => cross.has(plant)) <= flowers_needed(@entries, @fixed, plant)
+  }
   claim every cross: Cross {
     every status: Status {
       @statuses.has((pair_of(cross), status)) == has_entry(@entries, cross, status)
@@ -48,11 +52,17 @@ pub spec fn has_entry(entries: [Entry], cross: Cross, status: Status) -> Bool {
   any entry in entries { entry.status == status and entry.cross.is_same_pair(cross) }
 }
 
-// A plant's made rows, its failed rows, and those of its crosses in a list that are still to be
-// made.
-pub spec fn flowers_needed(entries: [Entry], crosses: [Cross], plant: Int) -> Int {
+spec fn flowers_spent(entries: [Entry], plant: Int) -> Int {
   entries.count(entry => entry.cross.has(plant) and entry.status is :made | :failed)
-    + crosses.count(cross => cross.has(plant) and not has_entry(entries, cross, :made))
+}
+
+spec fn still_to_make(entries: [Entry], crosses: [Cross], plant: Int) -> Int {
+  crosses.count(cross => cross.has(plant) and not has_entry(entries, cross, :made))
+}
+
+// How many of a plant's flowers the whole season takes, if `crosses` is its list.
+pub spec fn flowers_needed(entries: [Entry], crosses: [Cross], plant: Int) -> Int {
+  flowers_spent(entries, plant) + still_to_make(entries, crosses, plant)
 }
 
 pub fn Record.new(entries: [Entry]) -> Record {
@@ -60,7 +70,23 @@ pub fn Record.new(entries: [Entry]) -> Record {
 
   statuses = Set.of(entries.map(entry => (pair_of(entry.cross), entry.status)))
   var fixed = List<Cross>(), listed = Set<Pair>()
-  for entry in entries {
+  for at, entry in entries {
+    invariant every cross: Cross {
+      listed.has(pair_of(cross)) == fixed.any(other => other.is_same_pair(cross))
+    }
+
+    invariant every done in entries[..at] {
+      if done.status == :made
+          or done.status == :wanted and not statuses.has((pair_of(done.cross), :made)) {
+        listed.has(pair_of(done.cross))
+      }
+    }
+
+    invariant every plant: Int {
+      fixed.count(cross => cross.has(plant))
+        <= flowers_spent(entries[..at], plant) + still_to_make(entries, fixed, plant)
+    }
+
     pair = pair_of(entry.cross)
     deciding: Status = if statuses.has((pair, :made)) { :made } else { :wanted }
     if entry.status == deciding and not listed.has(pair) {
@@ -89,11 +115,15 @@ pub fn Record.flowers_taken(self, plants: Size) -> List<Int> {
   claim every plant, taken in result { taken == flowers_needed(@entries, @fixed, plant) }
 
   var taken = List.filled(plants, 0)
-  for entry in @entries {
+  for at, entry in @entries {
+    invariant every plant, count in taken { count == flowers_spent(@entries[..at], plant) }
+
     if entry.status.spends_flowers { take_flowers(edit taken, entry.cross) }
   }
 
-  for cross in @fixed {
+  for at, cross in @fixed {
+    invariant every plant, count in taken { count == flowers_needed(@entries, @fixed[..at], plant) }
+
     if not @says(cross, :made) { take_flowers(edit taken, cross) }
   }
 

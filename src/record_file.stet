@@ -1,7 +1,7 @@
 // Reads the breeders' CSV record of crosses, and checks it against the season.
 import ./plant_file { plant_key }
 import ./record { Entry, Record, Status }
-import ./season { Cross, Plant, Season, record_fits }
+import ./season { Cross, Plant, Season, may_be_listed, record_fits }
 import ./sheet { Cells, cell, mistake }
 
 const columns: List<Text> = ["mother", "father", "status"]
@@ -71,6 +71,9 @@ pub fn check(season: Season) {
 
 // Returns the rest of a sentence that begins with the two plants.
 fn broken_rule(season: Season, entry: Entry) -> Text? {
+  claim (result is none)
+    == (entry.status is :failed | :barred or may_be_listed(season, entry.cross))
+
   cross = entry.cross
   if entry.status is :failed | :barred { return none }
   if season.days_for(cross) is none { return "never flower together" }

@@ -4,9 +4,11 @@ import ./anneal { anneal }
 import ./draft { Draft, Exchange, is_well_formed, partner_exchanges }
 import ./first_list { first_list }
 import ./plan { Plan }
-import ./season { Cross, Season }
+import ./season { Cross, Season, record_fits }
 
 pub fn choose(season: Season, steps: Size = 2_000_000) -> Plan {
+  proved require record_fits(season)
+
   // A plan's rules are about its own season, so that has to be this one.
   claim identical(result.season, season)
 
