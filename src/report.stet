@@ -4,7 +4,7 @@ import unicode
 import ./measures { Measures, is_too_related, measure, quality_of }
 import ./plan { Plan, keeps_rules, rules_ignore_order }
 import ./record { has_entry }
-import ./season { Cross, Days, Relatedness, Score, Season, is_made }
+import ./season { Cross, Days, Relatedness, Score, Season, is_made, is_sound }
 
 type Thousandths = Decimal(3)
 type TenThousandths = Decimal(4)
@@ -56,19 +56,19 @@ fn in_date_order(plan: Plan) -> List<Cross> {
 
   claim every at in 1..result.size { may_precede(plan.season, result[at - 1], result[at]) }
 
-  season = plan.season
-  plan.crosses.sorted_by(
-    cross => (
-      not season.record.says(cross, :made),
-      days_of(season, cross).first,
-      cross.mother,
-      cross.father,
-    )
-  )
+  sorted = plan.crosses.sorted_by(cross => sort_key(plan.season, cross))
+  prove every cross in sorted { is_sound(plan.season, cross) }
+  sorted
+}
+
+fn sort_key(season: Season, cross: Cross) -> (Bool, Date, Size, Size) {
+  claim result.0 != is_made(season, cross) and result.1 == first_day(season, cross)
+
+  (not season.record.says(cross, :made), days_of(season, cross).first, cross.mother, cross.father)
 }
 
 spec fn may_precede(season: Season, a: Cross, b: Cross) -> Bool {
-  require season.has_parents_of([a, b])
+  require is_sound(season, a), is_sound(season, b)
 
   if is_made(season, a) == is_made(season, b) {
     first_day(season, a) <= first_day(season, b)
