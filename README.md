@@ -34,9 +34,11 @@ it stops early, which leaves its own overall relatedness above the limit.
 
 | Option | Default | Meaning |
 |-|-|-|
-| `--crosses` | 24 | How many crosses to make. |
+| `--crosses` | 24 | How many crosses to make in the whole season. |
 | `--pair-limit` | 0.25 | Two paired plants are less related than this. The default rules out half siblings. |
 | `--overall-limit` | 0.25 | The list's overall relatedness should be under this. |
+| `--record` | none | A CSV file of the crosses that are made, failed, wanted or barred. |
+| `--today` | none | No cross that's still to be made is dated before this day, written like 2027-03-16. |
 
 *Relatedness* is 0.5 for full siblings, 0.25 for half siblings and 1 for a plant with itself, or more
 with inbreeding. *Overall relatedness* is its mean between any two of the list's parents, counting a
@@ -63,27 +65,93 @@ that row spells it. No other likeness makes two names one: G12 and G1², A1 and 
 Latin and a Cyrillic A, and a hyphen and the long-vowel mark ー all stay apart. So a plant that has a
 row under two such spellings is taken for two, and may be crossed with itself.
 
+## Replanning in mid-season
+Leave the plants file and `--crosses` as they were, since both cover the whole season. Add
+`--record`, `--today` or both. examples/record.csv says how the list above stood on March 16:
+
+    mother,father,status
+    G2-19,G2-06,made
+    G2-06,G1-07,made
+    G1-19,G2-04,failed
+    G1-21,G2-19,failed
+    G1-18,G1-16,wanted
+    G1-05,G2-06,barred
+
+The program keeps the made and wanted crosses, and chooses the rest:
+
+    $ tmp/main examples/plants.csv --crosses 8 --overall-limit 0.3 --record examples/record.csv --today 2027-03-16
+    Crossing list
+    #  Mother  Father  From        To          Quality  Relatedness  Status
+    1  G2-19   G2-06   2027-03-06  2027-03-19    6.535       0.1250  made
+    2  G2-06   G1-07   2027-03-06  2027-03-20    6.650       0.1250  made
+    3  G1-21   G1-07   2027-03-16  2027-03-20    5.950       0.0000  new
+    4  G1-18   G1-16   2027-03-17  2027-03-23    5.635       0.0000  wanted
+    5  G1-02   G2-06   2027-03-17  2027-03-20    6.365       0.1250  new
+    6  G2-11   G2-06   2027-03-17  2027-03-20    6.275       0.1250  new
+    7  G2-08   G2-19   2027-03-18  2027-03-19    6.230       0.1250  new
+    8  G1-09   G1-05   2027-03-19  2027-03-28    6.060       0.0000  new
+
+    Comparison                      Old list  New list
+    Crosses                                7         8
+    Expected quality                   6.460     6.213
+    Overall relatedness               0.3596    0.2993
+    Different parents                      8        11
+    Most crosses of one plant              4         4
+    Pairs never in flower together         2         0
+    Plants short of flowers                0         0
+
+| Status | Meaning | Flowers of each parent |
+|-|-|-|
+| `made` | It's done, and is in the list. If it fails later, change that row. | one for each row |
+| `failed` | It didn't take. The pair may be chosen again. | one for each row |
+| `wanted` | It must be in the list. | one, unless the pair is made |
+| `barred` | The program mustn't choose this pair. | none |
+
+A status may be in any letter case. Headings, other columns, blank rows and names are treated as in
+the plants file. A pair may have several rows, either way round, and is still one cross. It's made
+if any row says so, and otherwise wanted if any row says so. Its mother and father are as in its
+first row with that status.
+
+Made crosses come first, with all their shared days. The others show the days that are left. The
+overall limit, the warnings and the "New list" column are about the whole list. The old list ignores
+both options.
+
+A record is refused, with exit code 2 and no list, if:
+- it can't be read, lacks a column, or has an unknown status, a name that isn't a candidate's or a
+  plant paired with itself;
+- a made or wanted pair never flowers together or isn't under the pair limit;
+- a wanted pair that isn't made is also barred, or its shared days have passed;
+- it needs more flowers than a plant has, or has more made and wanted crosses than `--crosses`.
+
 ## How it chooses
-It takes the best crosses that fit. If those are too few, it finds the longest list that the rules
-allow, by a maximum matching. Then it exchanges single parents, whole pairs, and partners between
-two crosses, by simulated annealing. A few dozen crosses from 1,000 candidates take about two
-seconds, and from 4,000 about half a minute.
+It starts with any made and wanted crosses, and takes the best others that fit. If those are too
+few, it finds the longest list that the rules allow, by a maximum matching. Then it exchanges single
+parents, whole pairs, and partners between two of the crosses that it chose, by simulated annealing.
+A few dozen crosses from 1,000 candidates take about two seconds, and from 4,000 about half a minute.
 
 ## What's proved
-The proofs start from the options and plants as they were read, and from Python's relatedness
-figures, rounded down to six decimal places. So a list that's less than a millionth over the overall
-limit can count as under it. The proofs are about runs that finish, and don't rule out a crash.
+The proofs start from the options, the plants and the record's rows as they were read, and from
+Python's relatedness figures, rounded down to six decimal places. So a list that's less than a
+millionth over the overall limit can count as under it. The proofs are about runs that finish, and
+don't rule out a crash.
 
 In the new list, under the limits on the command line:
 - Paired plants are two different plants, flower together, and are under the pair limit.
 - No plant is in more crosses than it has flowers.
 - No cross is there twice, even with mother and father reversed.
 - There are no more crosses than were asked for.
+- Every made or wanted cross is there exactly once.
+- A cross that's still to be made isn't barred, and has a shared day on or after `--today`.
+- A plant's made rows, failed rows and crosses still to be made add up to no more than its flowers.
+
+Once a record's rows are read, it's refused exactly when a list of just its made and wanted crosses
+would break one of those rules.
 
 In what's printed:
-- The crossing list has one row for each of those crosses and no other, in order of their first
-  days. A row has its parents' names, and exactly the days on which both are in flower. The proof
-  stops at the table's cells, which a library lines up.
+- The crossing list has one row for each of those crosses and no other. The made ones come first,
+  and each group is in order of its From. A row has its parents' names, its status if there's a
+  record, and exactly the days on which both are in flower, less those before `--today` if it's
+  still to be made. The proof stops at the table's cells, which a library lines up.
 - Once the list is printed, the warning and exit code 1 come exactly when it's short, or its overall
   relatedness is at or over the limit. The warning has a sentence for each of those that applies.
   Otherwise the exit code is 0, with no warning. The proof stops where the warning is handed over to
@@ -96,7 +164,8 @@ In the comparison:
 
 In the search:
 - An exchange replaces just the crosses that it names. The list refuses it only if it would break a
-  rule, and then no cross changes. That the search makes the exchanges that help is only tested.
+  rule or take out a made or wanted cross, and then no cross changes. That the search makes the
+  exchanges that help is only tested.
 - The running totals that it judges a list by always match that list.
 - Neither annealing nor the exchanges after it leave a list shorter than they were given, or worse
   by the search's own ranking. That it ranks lists as NOTES.md says is only tested.
@@ -105,10 +174,13 @@ In the search:
 the old list names only plants that exist.
 
 **Only tested:**
-- Reading the options and the file. That includes which names are one plant, finding a parent's row,
-  and refusing two rows for one plant.
-- Python's relatedness values and old list.
-- A row's quality and relatedness, which parent is the mother, and the comparison's counts.
+- Reading the options and the files. That includes which names are one plant, finding a parent's
+  row, and refusing two rows for one plant.
+- Which line, plant or option a refusal of the record names.
+- Python's relatedness values and old list, and that the old list ignores `--record` and `--today`.
+- A row's quality and relatedness, which parent is the mother, the order of rows with the same From,
+  and the comparison's counts.
 - That a list is short only when there's no room for more.
-- How good the list is. It's compared with every possible list in seasons of six plants. In a larger
-  season no single exchange would improve it, but the search may miss a better list.
+- How good the list is. It's compared with every possible list in seasons of six plants, with and
+  without a record. In a larger season no single exchange would improve it, but the search may miss
+  a better list.
