@@ -1,6 +1,8 @@
 import ./fixtures {
-  PlantSketch, Sketch, every_list, march, mid_season, plant, random_sketch, season_of,
+  PlantSketch, Sketch, day_in_march, every_list, march, mid_season, plant, random_sketch, season_of,
+  with_random_row,
 }
+import ./record_file
 import ./season { Relatedness, Score }
 
 // Orders lists from best to worst, in the slow and obvious way.
@@ -113,14 +115,31 @@ fn lists_one_exchange_from(season: Season, crosses: [Cross]) -> List<List<Cross>
   })
 }
 
-test "at real sizes, no single exchange would improve the list" (seed: u32) {
-  var rng = random.new(seed)
-  season = drawn_season(24, 24, edit rng)
-  chosen = choose(season, steps: each(0, 2000)).crosses
-  standing = (rank(season, chosen), within_pairs(season, chosen))
-  for list in lists_one_exchange_from(season, chosen) {
+fn expect_no_better_exchange(season: Season, steps: Size) {
+  plan = choose(season, steps)
+  standing = (rank(season, plan.crosses), within_pairs(season, plan.crosses))
+  for rest in lists_one_exchange_from(season, plan.new_crosses()) {
+    list = season.record.fixed + rest
     expect standing <= (rank(season, list), within_pairs(season, list))
   }
+}
+
+test "at real sizes, no single exchange would improve the list" (seed: u32) {
+  var rng = random.new(seed)
+  expect_no_better_exchange(drawn_season(24, 24, edit rng), steps: each(0, 2000))
+}
+
+test "at real sizes in mid-season, no exchange of new crosses would improve the list" (seed: u32) {
+  var rng = random.new(seed)
+  var season = drawn_season(24, 16, edit rng)
+  season.today = day_in_march(rng.between(1, 15))
+  for _ in 0..30 {
+    longer = with_random_row(season, edit rng)
+    record_file.check(longer) catch _ { continue }
+    season = longer
+  }
+
+  expect_no_better_exchange(season, steps: each(0, 2000))
 }
 
 // The short search only saves time. It misses in about one season in 20,000, and the command never
