@@ -1,7 +1,10 @@
 # Notes
 
 ## Open questions
-None.
+- Should `--min-days` apply to a made or wanted cross? Its ticket leaves out any cross with too few
+  days and doesn't mention the record, but rule 9 lists every made or wanted cross. For now rule 9
+  wins: such a cross is listed however few days it has, with no warning, and its record isn't
+  refused. To drop a wanted cross that has too few days, take its row out of the record.
 
 ## Rules that must always hold
 1. Two paired plants are in flower together on at least one day.
@@ -10,7 +13,7 @@ None.
    be made never add up to more than its flowers either.
 4. No cross is listed twice, even with mother and father reversed.
 5. The list never has more crosses than we asked for, and says so when it has fewer or is over the
-   overall limit. It has fewer only if no longer list keeps rules 1 to 4, 9 and 10.
+   overall limit. It has fewer only if no longer list keeps rules 1 to 4 and 9 to 11.
 6. The old list and the new one are measured in the same way.
 7. Two rows whose names are one plant are always refused.
 8. Changing the width of characters in a mother's or father's name never changes the answer for a
@@ -18,6 +21,10 @@ None.
 9. Every made or wanted cross is listed exactly once, even if that takes the list over the overall
    limit.
 10. No cross still to be made is barred, or dated before `--today`.
+11. No cross that the program chooses has fewer days than `--min-days`, counting from its printed
+    From to its printed To, with both included.
+12. `--min-days` never rules out a pair that has that many days or more.
+13. Leaving out `--min-days` is the same as `--min-days 1`, which rules out nothing.
 
 ## Other rules
 - There are two limits. The pair limit is on the two plants of a cross, and the overall limit is on
@@ -31,7 +38,11 @@ None.
   unless all that it misses is the least related pairs.
 - Both limits are strict: a value equal to a limit is over it. But a list that's less than a
   millionth over the overall limit may count as under it.
-- One shared day of flowering is enough, and both the first and last day count. Pollen isn't stored.
+- One shared day of flowering is enough unless `--min-days` asks for more, and both the first and
+  last day count. More days than that earn no preference. Pollen isn't stored.
+- `--min-days` may be any whole number from 1 up, however much longer than the season. When it's
+  over 1, the warning about a short list names it, whether or not it was the cause.
+- "Pairs never in flower together" counts only pairs with no shared day at all.
 - In a cross that the program chooses, the plant that starts flowering later is the mother, or the
   higher-scoring one if they start together. `--today` doesn't change that.
 - A made cross has the mother and father of its first made row, and a wanted one those of its first
@@ -60,5 +71,5 @@ None.
 - Scores are rounded to six decimal places. Relatedness is rounded down, to six places for choosing
   and four for printing.
 - The old module is a stand-in, python/oldcross.py, and README.md has to say so. It keeps the pair
-  limit, and ignores dates, flowers and the record. It stops at the first cross that would take a
-  list of the wanted length to the overall limit.
+  limit, and ignores dates, flowers, the record and `--min-days`. It stops at the first cross that
+  would take a list of the wanted length to the overall limit.
