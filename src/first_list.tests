@@ -1,6 +1,6 @@
 import random
 import time { Date }
-import ./fixtures { Sketch, every_list, march, mid_season, plant, season_of }
+import ./fixtures { Sketch, every_list, march, mid_season, plant, season_of, season_with_min_days }
 import ./season { Days, Plant, Relatedness, Score }
 
 fn first_crosses(season: Season) -> List<Cross> {
@@ -49,6 +49,12 @@ test "the list is as long as any that keeps the rules" (sketch: Sketch) {
 test "in mid-season, the list is as long as any that keeps the rules" (seed: u32) {
   var rng = random.new(seed)
   season = mid_season(edit rng)
+  expect first_crosses(season).size == every_list(season).map(list => list.size).max()
+}
+
+test "with a minimum of days, the list is as long as any that keeps the rules" (seed: u32) {
+  var rng = random.new(seed)
+  season = season_with_min_days(edit rng)
   expect first_crosses(season).size == every_list(season).map(list => list.size).max()
 }
 

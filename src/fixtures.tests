@@ -97,6 +97,13 @@ pub fn mid_season(edit rng: random.Rng) -> Season {
   season
 }
 
+// Returns a small season, new or under way, whose new crosses need more than one day.
+pub fn season_with_min_days(edit rng: random.Rng) -> Season {
+  var season = if rng.chance(0.5) { mid_season(edit rng) } else { random_sketch(edit rng).season() }
+  season.limits.min_days = rng.between(2, 4)
+  season
+}
+
 // The row is often for a pair that already has one.
 pub fn with_random_row(season: Season, edit rng: random.Rng) -> Season {
   entries = season.record.entries
@@ -120,7 +127,9 @@ pub fn every_list(season: Season) -> List<List<Cross>> {
       said = statuses_of(season, cross(a, b))
       days = mother.flowering.first.through(mother.flowering.last)
         .filter(day => father.flowering.first <= day <= father.flowering.last)
-      is_open = not said.has(:barred) and days.any(day => day >= (season.today else day))
+      days_needed = if said.has(:wanted) { 1 } else { season.limits.min_days }
+      is_open =
+        not said.has(:barred) and days.count(day => day >= (season.today else day)) >= days_needed
       may_list = not days.is_empty()
         and season.relatedness[a][b] < season.limits.pair
         and (said.has(:made) or is_open)

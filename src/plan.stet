@@ -9,7 +9,8 @@ pub type Plan {
 }
   // Paired plants flower together, and are under the relatedness limit.
   claim every cross in @crosses { is_sound(@season, cross) }
-  // No cross that's still to be made is barred, or has a parent that has finished flowering.
+  // No cross that's still to be made is barred, or has a parent that has finished flowering. Nor
+  // does it have too few days, unless it's wanted.
   claim every cross in @crosses { is_made(@season, cross) or can_still_be_made(@season, cross) }
   // The made and wanted crosses are always there.
   claim @season.record.fixed.size <= @crosses.size

@@ -1,5 +1,7 @@
+import time { Date }
 import ./fixtures { cross, day_in_march, march, plant, record_of, season_of }
 import ./record { Status }
+import ./season { Days }
 
 test "one shared day of flowering is enough, and none isn't" {
   season = season_of(
@@ -26,6 +28,42 @@ test "a cross can be made on its last shared day, and not on the day after" {
   expect not plan.add(cross(0, 2)) and not plan.add(cross(2, 0))
   expect plan.add(cross(1, 2))
   expect season.days_left_for(cross(1, 2)) == march(10, 10)
+}
+
+test "exactly the fewest days are enough, and those that have passed don't count" {
+  var season = season_of(
+    [
+      plant("A", 1, 9, march(1, 10)),
+      plant("B", 1, 9, march(8, 20)),
+      plant("C", 1, 9, march(9, 20)),
+    ],
+    5,
+  )
+  season.limits.min_days = 3
+  (today, is_enough) = each((1, true), (8, true), (9, false))
+  season.today = day_in_march(today)
+  var plan = Plan(season)
+  expect plan.add(cross(0, 1)) == is_enough
+  expect not plan.add(cross(0, 2)) and not plan.add(cross(2, 0))
+}
+
+test "days are counted by the calendar" {
+  (first, last, days) = each(
+    ("2027-02-28", "2027-03-01", 2),
+    ("2028-02-28", "2028-03-01", 3),
+    ("2100-02-28", "2100-03-01", 2),
+    ("2027-12-31", "2028-01-01", 2),
+    ("0000-01-01", "9999-12-31", 3_652_425),
+  )
+  flowering = Days {
+    first: Date.parse(first) else panic("not a date"),
+    last: Date.parse(last) else panic("not a date"),
+  }
+
+  var season = season_of([plant("A", 1, 9, flowering), plant("B", 1, 9, flowering)], 1)
+  season.limits.min_days = each(days, days + 1, Int.max_value())
+  var plan = Plan(season)
+  expect plan.add(cross(0, 1)) == (season.limits.min_days == days)
 }
 
 test "a pair exactly at the limit is refused" {

@@ -100,6 +100,13 @@ test "a pair counts once toward the number of crosses, and a failed one doesn't"
     == "2 crosses are made or wanted, but --crosses is 1"
 }
 
+test "a record isn't refused because its crosses have too few days" (seed: u32) {
+  var rng = random.new(seed)
+  var season = mid_season(edit rng)
+  season.limits.min_days = each(2, 99)
+  check(season)
+}
+
 test "a record is refused exactly when no list could keep to it" (seed: u32) {
   var rng = random.new(seed)
   season = with_random_row(mid_season(edit rng), edit rng)

@@ -1,6 +1,6 @@
 import ./fixtures {
   PlantSketch, Sketch, day_in_march, every_list, march, mid_season, plant, random_sketch, season_of,
-  with_random_row,
+  season_with_min_days, with_random_row,
 }
 import ./record_file
 import ./season { Relatedness, Score }
@@ -142,6 +142,13 @@ test "at real sizes in mid-season, no exchange of new crosses would improve the 
   expect_no_better_exchange(season, steps: each(0, 2000))
 }
 
+test "at real sizes with a minimum of days, no single exchange would improve the list" (seed: u32) {
+  var rng = random.new(seed)
+  var season = drawn_season(24, 16, edit rng)
+  season.limits.min_days = rng.between(2, 6)
+  expect_no_better_exchange(season, steps: each(0, 2000))
+}
+
 // The short search only saves time. It misses in about one season in 20,000, and the command never
 // runs it, so a miss counts only if the full search misses too.
 fn expect_best_list(season: Season) {
@@ -157,6 +164,11 @@ test "in a small season, the list is the best of all" (sketch: Sketch) {
 test "in a small season that's under way, the whole list is the best of all" (seed: u32) {
   var rng = random.new(seed)
   expect_best_list(mid_season(edit rng))
+}
+
+test "in a small season with a minimum of days, the list is the best that's allowed" (seed: u32) {
+  var rng = random.new(seed)
+  expect_best_list(season_with_min_days(edit rng))
 }
 
 // These seasons are the same on every run, so this notices a weaker search and can't be unlucky.

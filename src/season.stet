@@ -19,7 +19,15 @@ pub data Cross { mother: Size, father: Size }
 
 pub type CrossCount = Int where it >= 1
 
-pub data Limits { crosses: CrossCount, pair: Relatedness, overall: Relatedness }
+pub type DayCount = Int where it >= 1
+
+pub data Limits {
+  crosses: CrossCount,
+  pair: Relatedness,
+  overall: Relatedness,
+  // The fewest days that a cross may have left, unless it's made or wanted.
+  min_days: DayCount = 1,
+}
 
 pub data Season {
   plants: List<Plant>,
@@ -38,6 +46,8 @@ pub fn is_symmetric(rows: [List<Relatedness>], size: Int) -> Bool {
 }
 
 pub fn Days.has(self, day: Date) -> Bool { @first <= day <= @last }
+
+pub fn Days.count(self) -> Int { @last.day_number() - @first.day_number() + 1 }
 
 pub fn Days.shared_with(self, other: Days) -> Days? {
   // Nobody is sent to pollinate on a day when one of the plants has no flowers.
@@ -103,7 +113,18 @@ pub spec fn can_still_be_made(season: Season, cross: Cross) -> Bool {
   father = season.plants.get(cross.father) else return false
   has_passed =
     season.today is some(today) and (mother.flowering.last < today or father.flowering.last < today)
-  not has_passed and not has_entry(season.record.entries, cross, :barred)
+  not has_passed
+    and not has_entry(season.record.entries, cross, :barred)
+    and (days_left(season, mother, father) >= season.limits.min_days
+      or has_entry(season.record.entries, cross, :wanted))
+}
+
+// How many days from today on have both plants in flower.
+spec fn days_left(season: Season, mother: Plant, father: Plant) -> Int {
+  shared = max(mother.flowering.first.day_number(), father.flowering.first.day_number())
+  first = if season.today is some(today) { max(shared, today.day_number()) } else { shared }
+  last = min(mother.flowering.last.day_number(), father.flowering.last.day_number())
+  max(last - first + 1, 0)
 }
 
 pub spec fn may_be_listed(season: Season, cross: Cross) -> Bool {
@@ -126,7 +147,8 @@ pub fn Season.allows(self, cross: Cross) -> Bool {
 
   cross.mother != cross.father
     and @relatedness_of(cross) < @limits.pair
-    and @days_left_for(cross) is not none
+    and @days_left_for(cross) is some(days)
+    and (days.count() >= @limits.min_days or @record.says(cross, :wanted))
     and not @record.says(cross, :barred)
 }
 
