@@ -10,7 +10,7 @@ import ./record { Record }
 import ./record_file { BadRecord }
 import ./report
 import ./search
-import ./season { CrossCount, Limits, Plant, Relatedness, Season, record_fits }
+import ./season { CrossCount, DayCount, Limits, Plant, Relatedness, Season, record_fits }
 import ./sheet
 
 // Chooses a season's strawberry crosses.
@@ -21,6 +21,7 @@ data Options {
   overall_limit: Relatedness = 0.25,  // all the parents together should be less related than this
   record: cli.File?,                  // a CSV file of the crosses made, failed, wanted or barred
   today: Date?,                       // plan no cross before this day, written like 2027-03-16
+  min_days: DayCount = 1,             // choose no cross with fewer days than this from From to To
 }
 
 Options is cli.Cli { plants as "PLANTS", today as "--today DATE" }
@@ -37,6 +38,7 @@ fn read_season(options: Options) -> Season {
     result.limits.crosses == options.crosses
       and result.limits.pair == options.pair_limit
       and result.limits.overall == options.overall_limit
+      and result.limits.min_days == options.min_days
       and result.today == options.today
   }
 
@@ -66,6 +68,7 @@ fn read_season(options: Options) -> Season {
       crosses: options.crosses,
       pair: options.pair_limit,
       overall: options.overall_limit,
+      min_days: options.min_days,
     },
     today: options.today,
     record: read_record(options.record, file.candidates),

@@ -177,12 +177,17 @@ pub fn shortfalls(plan: Plan) -> List<Text> {
   limits = plan.season.limits
   var sentences = List<Text>()
   if not plan.is_full() {
-    has_bars = plan.season.record.entries.any(entry => entry.status == :barred)
-    sentences.push(
-      "Found {plan.crosses.size} of the {limits.crosses} crosses wanted. "
-        + "Flowering dates, flowers and the pair limit left no room for more."
-        + if has_bars { " Barred pairs weren't considered." } else { "" }
-    )
+    var warning = "Found {plan.crosses.size} of the {limits.crosses} crosses wanted. "
+      + "Flowering dates, flowers and the pair limit left no room for more."
+    if plan.season.record.entries.any(entry => entry.status == :barred) {
+      warning.add(" Barred pairs weren't considered.")
+    }
+
+    if limits.min_days > 1 {
+      warning.add(" Pairs with fewer days than --min-days weren't considered.")
+    }
+
+    sentences.push(warning)
   }
 
   if measure(plan.season, plan.crosses) is some(measures) and measures.overall >= limits.overall {
