@@ -1,3 +1,4 @@
+import big
 import cli
 import io
 import system
@@ -10,8 +11,13 @@ import ./record { Record }
 import ./record_file { BadRecord }
 import ./report
 import ./search
-import ./season { CrossCount, DayCount, Limits, Plant, Relatedness, Season, record_fits }
+import ./season { CrossCount, Limits, Plant, Relatedness, Season, record_fits }
 import ./sheet
+
+// No number of days is too large to ask for.
+type MinDays = big.Integer where it.sign() > 0, "must be at least 1"
+
+const one_day = big.Integer.from_int(1)
 
 // Chooses a season's strawberry crosses.
 data Options {
@@ -21,10 +27,12 @@ data Options {
   overall_limit: Relatedness = 0.25,  // all the parents together should be less related than this
   record: cli.File?,                  // a CSV file of the crosses made, failed, wanted or barred
   today: Date?,                       // plan no cross before this day, written like 2027-03-16
-  min_days: DayCount = 1,             // choose no cross with fewer days than this from From to To
+  min_days: MinDays = one_day,        // choose no cross with fewer days than this (at least 1)
 }
 
-Options is cli.Cli { plants as "PLANTS", today as "--today DATE" }
+Options is cli.Cli {
+  plants as "PLANTS", today as "--today DATE", min_days as "--min-days N"
+}
 
 table Exit   | code: u8 {
   done       | 0
@@ -38,7 +46,7 @@ fn read_season(options: Options) -> Season {
     result.limits.crosses == options.crosses
       and result.limits.pair == options.pair_limit
       and result.limits.overall == options.overall_limit
-      and result.limits.min_days == options.min_days
+      and result.limits.min_days == min(options.min_days.value(), Int.max_value())
       and result.today == options.today
   }
 
@@ -68,7 +76,8 @@ fn read_season(options: Options) -> Season {
       crosses: options.crosses,
       pair: options.pair_limit,
       overall: options.overall_limit,
-      min_days: options.min_days,
+      // The calendar has far fewer days than the largest Int, so more than that rules out no more.
+      min_days: options.min_days.to_int() else Int.max_value(),
     },
     today: options.today,
     record: read_record(options.record, file.candidates),

@@ -812,6 +812,14 @@ test "a minimum longer than the season leaves no cross, and the old list as it w
   })
 }
 
+test "a minimum of any size is accepted" with scenarios {
+  with_plants(tunnel, () => {
+    for days in ["9223372036854775807", "9223372036854775808", "9".repeat(60)] {
+      expect run_command("plants.csv --min-days {days}") == run_command("plants.csv --min-days 99")
+    }
+  })
+}
+
 test "a minimum that isn't a whole number from 1 up is refused" with scenarios {
   with_plants(tunnel, () => {
     for days in ["0", "-1", "2.5", "3.0", "1e1", "3d", "three", "３", ""] {
