@@ -6,6 +6,7 @@ import random
 import subprocess
 import sys
 from collections import Counter
+from datetime import date
 from functools import cache
 
 sys.dont_write_bytecode = True
@@ -13,7 +14,7 @@ from most_crosses import most_crosses
 from nursery import plants_csv
 
 
-def run(text, crosses, overall_limit, pair_limit=None, record=(), today=""):
+def run(text, crosses, overall_limit, pair_limit=None, record=(), today="", min_days=None):
     with open("plants.csv", "w") as file:
         file.write(text)
     options = ["--crosses", str(crosses), "--overall-limit", str(overall_limit)]
@@ -25,13 +26,17 @@ def run(text, crosses, overall_limit, pair_limit=None, record=(), today=""):
         options += ["--record", "record.csv"]
     if today:
         options += ["--today", today]
+    if min_days is not None:
+        options += ["--min-days", str(min_days)]
     return subprocess.run(
         [os.environ["PROGRAM"], "plants.csv", *options], capture_output=True, text=True, timeout=120
     )
 
 
-def check(text, crosses, overall_limit, exit_code, pair_limit=None, record=(), today=""):
-    result = run(text, crosses, overall_limit, pair_limit, record, today)
+def check(
+    text, crosses, overall_limit, exit_code, pair_limit=None, record=(), today="", min_days=None
+):
+    result = run(text, crosses, overall_limit, pair_limit, record, today, min_days)
     assert result.returncode == exit_code, result
     plants = {row["name"]: row for row in csv.DictReader(text.splitlines())}
     age = {name: at for at, name in enumerate(plants)}
@@ -48,6 +53,7 @@ def check(text, crosses, overall_limit, exit_code, pair_limit=None, record=(), t
         return (related(mother, b) + related(father, b)) / 2
 
     limit = 0.25 if pair_limit is None else pair_limit
+    days_needed = 1 if min_days is None else min_days
 
     barred = {frozenset(row[:2]) for row in record if row[2] == "barred"}
     fixed = {}
@@ -65,7 +71,8 @@ def check(text, crosses, overall_limit, exit_code, pair_limit=None, record=(), t
             return False
         first = max(plants[a]["first_flower"], plants[b]["first_flower"], today)
         last = min(plants[a]["last_flower"], plants[b]["last_flower"])
-        return a != b and first <= last and related(a, b) < limit
+        days = (date.fromisoformat(last) - date.fromisoformat(first)).days + 1
+        return a != b and days >= days_needed and related(a, b) < limit
 
     listing, comparison = result.stdout.split("\n\n")
     rows = [line.split() for line in listing.splitlines()[2:]]
@@ -108,6 +115,7 @@ def check(text, crosses, overall_limit, exit_code, pair_limit=None, record=(), t
     assert abs(quality - float(new["Expected quality"])) < 0.000501
     assert 0 <= overall - float(new["Overall relatedness"]) < 0.000101
     assert ("crosses wanted" in result.stderr) == (len(rows) < crosses)
+    assert ("--min-days" in result.stderr) == (len(rows) < crosses and days_needed > 1)
     assert ("overall limit" in result.stderr) == (overall >= overall_limit)
     return result.stdout
 
@@ -152,6 +160,18 @@ for crosses, exit_code in ((24, 0), (999, 1)):
 
 check(small, 999, 0.25, exit_code=1, today="2027-03-25")
 
+# A minimum of days may leave a full list, a short one or none.
+assert check(small, 36, 0.25, exit_code=0, min_days=1) == printed
+assert check(small, 36, 0.25, exit_code=0, min_days=3) != printed
+check(small, 999, 0.25, exit_code=1, min_days=10)
+empty = run(small, 36, 0.25, min_days=10**30)
+assert empty.returncode == 1 and empty.stdout.startswith("Crossing list\nNo crosses.\n"), empty
+assert "--min-days" in empty.stderr
+
+# Made and wanted crosses stay, though some of these have fewer than 7 days.
+record = work_from(printed, "2027-03-13", random.Random(2))
+check(small, 999, 0.3, exit_code=1, record=record, today="2027-03-13", min_days=7)
+
 # The order of the rows makes no difference.
 header, *lines = small.splitlines()
 assert run("\n".join([header, *reversed(lines)]), 36, 0.25).stdout == printed
@@ -166,3 +186,4 @@ assert lost.returncode == 3 and lost.stderr.startswith("crosses: output was lost
 large = plants_csv(1, founders=40, generations=5, per_generation=600, candidates=1000)
 record = work_from(check(large, 60, 0.12, exit_code=0), "2027-03-20", rng)
 check(large, 60, 0.12, exit_code=0, record=record, today="2027-03-20")
+check(large, 60, 0.12, exit_code=0, record=record, today="2027-03-20", min_days=7)
