@@ -148,7 +148,8 @@ pub fn Season.allows(self, cross: Cross) -> Bool {
   cross.mother != cross.father
     and @relatedness_of(cross) < @limits.pair
     and @days_left_for(cross) is some(days)
-    and (days.count() >= @limits.min_days or @record.says(cross, :wanted))
+    // Counting days would slow the search, and one is always there.
+    and (@limits.min_days == 1 or days.count() >= @limits.min_days or @record.says(cross, :wanted))
     and not @record.says(cross, :barred)
 }
 
