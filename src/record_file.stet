@@ -71,6 +71,7 @@ pub fn check(season: Season) {
 
 // Returns the rest of a sentence that begins with the two plants.
 fn broken_rule(season: Season, entry: Entry) -> Text? {
+  proved require season.record.entries.has(entry)
   claim (result is none)
     == (entry.status is :failed | :barred or may_be_listed(season, entry.cross))
 

@@ -4,7 +4,7 @@ import unicode
 import ./measures { Measures, is_too_related, measure, quality_of }
 import ./plan { Plan, keeps_rules, rules_ignore_order }
 import ./record { has_entry }
-import ./season { Cross, Days, Relatedness, Score, Season, is_made, is_sound }
+import ./season { Cross, Days, Relatedness, Score, Season, is_made, is_sound, may_be_listed }
 
 type Thousandths = Decimal(3)
 type TenThousandths = Decimal(4)
@@ -106,6 +106,17 @@ spec fn shows(row: [Text], number: Int, season: Season, cross: Cross, with_statu
     and (not with_status or row[7] == status_word(season, cross))
 }
 
+// The days that --min-days asks for are those that a new cross's row shows, from From to To.
+pub proof fn min_days_counts_the_printed_days(season: Season, cross: Cross) {
+  require is_sound(season, cross), status_word(season, cross) == "new"
+
+  spec to =
+    earlier(season.plants[cross.mother].flowering.last, season.plants[cross.father].flowering.last)
+  claim may_be_listed(season, cross)
+    == (first_day(season, cross).through(to).size >= season.limits.min_days
+      and not has_entry(season.record.entries, cross, :barred))
+}
+
 spec fn status_word(season: Season, cross: Cross) -> Str {
   if is_made(season, cross) { return "made" }
   if has_entry(season.record.entries, cross, :wanted) { "wanted" } else { "new" }
@@ -168,6 +179,10 @@ pub fn shortfalls(plan: Plan) -> List<Text> {
     result[0].starts_with(
       "Found {plan.crosses.size} of the {plan.season.limits.crosses} crosses wanted. "
     )
+  }
+
+  claim if is_short(plan) and plan.season.limits.min_days > 1 {
+    result[0].ends_with("--min-days weren't considered.")
   }
 
   claim if is_too_related(plan.season, plan.crosses) {

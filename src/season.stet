@@ -141,6 +141,20 @@ pub spec fn record_fits(season: Season) -> Bool {
     }
 }
 
+// Asking for more days never rules out work that's done or promised, so it never spoils a record.
+pub proof fn record_ignores_min_days(season: Season, min_days: DayCount) {
+  claim record_fits(season)
+    == record_fits(Season { ..season, limits: Limits { ..season.limits, min_days } })
+}
+
+// The default rules out no pair that's in flower together on a day that hasn't passed.
+pub proof fn one_day_is_enough_by_default(season: Season, cross: Cross, day: Date) {
+  require season.limits.min_days == 1, is_sound(season, cross), day >= (season.today else day)
+  require season.plants[cross.mother].flowering.has(day)
+  require season.plants[cross.father].flowering.has(day)
+  claim season.allows(cross) == not has_entry(season.record.entries, cross, :barred)
+}
+
 pub fn Season.allows(self, cross: Cross) -> Bool {
   require cross.mother < @plants.size and cross.father < @plants.size
   claim result == (is_sound(self, cross) and can_still_be_made(self, cross))
