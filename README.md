@@ -39,6 +39,7 @@ it stops early, which leaves its own overall relatedness above the limit.
 | `--overall-limit` | 0.25 | The list's overall relatedness should be under this. |
 | `--record` | none | A CSV file of the crosses that are made, failed, wanted or barred. |
 | `--today` | none | No cross that's still to be made is dated before this day, written like 2027-03-16. |
+| `--min-days` | 1 | The program chooses no cross with fewer days than this. It's a whole number, 1 or more. |
 
 *Relatedness* is 0.5 for full siblings, 0.25 for half siblings and 1 for a plant with itself, or more
 with inbreeding. *Overall relatedness* is its mean between any two of the list's parents, counting a
@@ -123,6 +124,38 @@ A record is refused, with exit code 2 and no list, if:
 - a wanted pair that isn't made is also barred, or its shared days have passed;
 - it needs more flowers than a plant has, or has more made and wanted crosses than `--crosses`.
 
+## Leaving out crosses with too few days
+A cross with only a day or two is easy to miss. With `--min-days 4`, the first list above loses its
+crosses of two and three days, and is filled from the other pairs:
+
+    $ tmp/main examples/plants.csv --crosses 8 --overall-limit 0.3 --min-days 4
+    Crossing list
+    #  Mother  Father  From        To          Quality  Relatedness
+    1  G2-19   G2-06   2027-03-06  2027-03-19    6.535       0.1250
+    2  G2-06   G1-07   2027-03-06  2027-03-20    6.650       0.1250
+    3  G2-04   G2-16   2027-03-08  2027-03-14    6.070       0.1875
+    4  G1-19   G2-04   2027-03-09  2027-03-15    6.225       0.1250
+    5  G1-16   G1-07   2027-03-12  2027-03-20    5.900       0.0000
+    6  G1-02   G2-06   2027-03-17  2027-03-20    6.365       0.1250
+    7  G1-05   G2-08   2027-03-18  2027-04-03    6.160       0.1250
+    8  G1-09   G1-18   2027-03-19  2027-03-26    5.980       0.0000
+
+    Comparison                      Old list  New list
+    Crosses                                7         8
+    Expected quality                   6.460     6.236
+    Overall relatedness               0.3596    0.2963
+    Different parents                      8        12
+    Most crosses of one plant              4         3
+    Pairs never in flower together         2         0
+    Plants short of flowers                0         0
+
+A cross's days run from its From to its To as they're printed, with both counted, so `--today` can
+make them fewer. Exactly that many is enough, and more earns no preference. If the number is over 1
+and the list is short, the warning names `--min-days`. The old list ignores the option.
+
+**A made or wanted cross is listed however few days it has.** To drop a wanted one, take its row
+out of the record.
+
 ## How it chooses
 It starts with any made and wanted crosses, and takes the best others that fit. If those are too
 few, it finds the longest list that the rules allow, by a maximum matching. Then it exchanges single
@@ -142,10 +175,11 @@ In the new list, under the limits on the command line:
 - There are no more crosses than were asked for.
 - Every made or wanted cross is there exactly once.
 - A cross that's still to be made isn't barred, and has a shared day on or after `--today`.
+- A cross that isn't made or wanted has at least `--min-days` days from its From to its To.
 - A plant's made rows, failed rows and crosses still to be made add up to no more than its flowers.
 
 Once a record's rows are read, it's refused exactly when a list of just its made and wanted crosses
-would break one of those rules.
+would break one of those rules. `--min-days` makes no difference to that.
 
 In what's printed:
 - The crossing list has one row for each of those crosses and no other. The made ones come first,
@@ -153,9 +187,9 @@ In what's printed:
   record, and exactly the days on which both are in flower, less those before `--today` if it's
   still to be made. The proof stops at the table's cells, which a library lines up.
 - Once the list is printed, the warning and exit code 1 come exactly when it's short, or its overall
-  relatedness is at or over the limit. The warning has a sentence for each of those that applies.
-  Otherwise the exit code is 0, with no warning. The proof stops where the warning is handed over to
-  be logged.
+  relatedness is at or over the limit. The warning has a sentence for each of those that applies,
+  and names `--min-days` if that's over 1 and the list is short. Otherwise the exit code is 0, with
+  no warning. The proof stops where the warning is handed over to be logged.
 
 In the comparison:
 - The old module is given the same number of crosses and the same two limits.
@@ -166,6 +200,9 @@ In the search:
 - An exchange replaces just the crosses that it names. The list refuses it only if it would break a
   rule or take out a made or wanted cross, and then no cross changes. That the search makes the
   exchanges that help is only tested.
+- The list never refuses a pair because of `--min-days` if it has that many days or more, and
+  `--min-days 1` rules out no pair that has a day left. That the search offers it every such pair is
+  only tested.
 - The running totals that it judges a list by always match that list.
 - Neither annealing nor the exchanges after it leave a list shorter than they were given, or worse
   by the search's own ranking. That it ranks lists as NOTES.md says is only tested.
@@ -177,10 +214,11 @@ the old list names only plants that exist.
 - Reading the options and the files. That includes which names are one plant, finding a parent's
   row, and refusing two rows for one plant.
 - Which line, plant or option a refusal of the record names.
-- Python's relatedness values and old list, and that the old list ignores `--record` and `--today`.
+- Python's relatedness values and old list, and that the old list ignores `--record`, `--today` and
+  `--min-days`.
 - A row's quality and relatedness, which parent is the mother, the order of rows with the same From,
   and the comparison's counts.
 - That a list is short only when there's no room for more.
 - How good the list is. It's compared with every possible list in seasons of six plants, with and
-  without a record. In a larger season no single exchange would improve it, but the search may miss
-  a better list.
+  without a record or `--min-days`. In a larger season no single exchange would improve it, but the
+  search may miss a better list.
