@@ -1,0 +1,58 @@
+# Reviews
+
+## 2027-01-09, at 3af0aa7
+
+### Bugs
+**1. With six candidates, it can miss the best list, with no warning.** Run this with `--crosses 4`:
+
+    name,mother,father,score,first_flower,last_flower,flowers
+    A,,,5.3,2027-03-01,2027-03-07,1
+    B,,,5.0,2027-03-01,2027-03-05,1
+    C,,,8.3,2027-03-07,2027-03-16,1
+    D,,,5.5,2027-03-09,2027-03-18,2
+    E,,,5.5,2027-03-17,2027-03-24,2
+    F,,,5.5,2027-03-12,2027-03-22,2
+
+- The right answer is A×C, D×E, D×F and E×F, with expected quality 5.825. It keeps every rule, and
+  its overall relatedness of 0.2187 is under the limit. The program prints it, with exit code 0, if
+  a record has A×C as wanted. NOTES.md says that missing the best list with six candidates and up to
+  five crosses is a bug.
+- The program printed A×B, D×C, E×D and E×F, with expected quality 5.763, and exited with 0.
+- It missed in 43 of 3,000 seasons of this shape, where C scored 8.0 to 9.5 and the others 5.0 to
+  5.6. It missed in 1 of about 9,300 six-plant seasons that were drawn freely.
+
+**2. Minor: a large season takes nearly two minutes if the overall limit is just out of reach.**
+Make 4,000 candidates with this, in test/, and run them with `--crosses 60 --overall-limit 0.05`:
+
+    python3 -Bc 'import nursery; print(nursery.plants_csv(1, 30, 4, 2000, 4000), end="")'
+
+- README.md says that a few dozen crosses from 4,000 candidates take about half a minute. The same
+  file took 15 s with `--overall-limit 0.06`, and 41 s with `--crosses 48 --overall-limit 0.04`.
+- It took 105 to 118 s in three runs, and then gave its list and the warning about the limit.
+
+### For the owner to decide
+README.md or NOTES.md names each of these. Each was tried, and none gives a warning.
+- **The "Old list" column comes from a stand-in,** and not from your module. The output doesn't say
+  so, so someone who sees only a printout would take it for the real comparison.
+- **A wanted cross ignores `--min-days`.** One with a single day left is listed under
+  `--min-days 5`. This is the open question in NOTES.md.
+- **A plant with a score, but no dates or flowers, is taken for an ancestor.** So the best plant
+  drops out of both lists if those three cells haven't been filled in yet.
+- **Names that only look alike are two plants.** With a row for G1-01 and one for G1ー01, which has
+  the long-vowel mark, the two were crossed, at a relatedness of 0.
+- **An unknown parent counts as unrelated.** Siblings whose parents are left empty can be crossed,
+  and their relatedness is printed as 0.0000.
+
+### What was tried
+- 14,000 drawn seasons of six candidates, and 2,000 of nine, against a separate search of every
+  list with exact relatedness. They had inbreeding, ties, a leap day, records, `--today`,
+  `--min-days` and overall limits at the very edge. A third had records that were rightly refused.
+  Refusals, pairs, dates, row figures and exit codes all matched, apart from bug 1.
+- The example season under a few hundred sets of options. No run's list beat another's quality by
+  over 0.002 within that other's limit, or showed a warning about the overall limit to be wrong.
+- Files with a byte order mark, other line ends or encodings, stray quotes, repeated rows or a
+  missing end; odd names, numbers, dates and options; links, pipes and a full disk. Nothing
+  panicked. Two kinds of damage leave valid CSV, and so pass unnoticed: a file cut inside its last
+  number, and a lone `"` in the notes of two rows, which makes one cell of all between them.
+- 100 to 4,000 candidates, with many flowers, tied scores, 80 generations and `--crosses 9999`.
+  Apart from bug 2, none took a minute.
