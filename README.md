@@ -192,20 +192,18 @@ In what's printed:
   no warning. The proof stops where the warning is handed over to be logged.
 
 In the comparison:
-- The old module is given the same number of crosses and the same two limits.
+- The old list is asked for with the same number of crosses and the same two limits. The proof stops
+  where they're handed to Python.
 - A list's quality and overall relatedness are worked out as defined above, to six decimal places.
   Rounding them for printing, and putting them in the right column, is only tested.
 
-In the search:
-- An exchange replaces just the crosses that it names. The list refuses it only if it would break a
-  rule or take out a made or wanted cross, and then no cross changes. That the search makes the
-  exchanges that help is only tested.
-- The list never refuses a pair because of `--min-days` if it has that many days or more, and
-  `--min-days 1` rules out no pair that has a day left. That the search offers it every such pair is
-  only tested.
-- The running totals that it judges a list by always match that list.
-- Neither annealing nor the exchanges after it leave a list shorter than they were given, or worse
-  by the search's own ranking. That it ranks lists as NOTES.md says is only tested.
+In the search, which improves a first list by exchanging crosses:
+- An exchange changes only the crosses that it's meant to. It's turned down only if it would break a
+  rule above or take out a made or wanted cross, and then no cross changes.
+- `--min-days` never rules out a pair that has that many days or more, and `--min-days 1` rules out
+  no pair that has a day left.
+- The quality and relatedness that the search judges a list by are always that list's own.
+- No stage of exchanges leaves the list shorter than it was, or worse by the search's own ranking.
 
 **Checked on every run:** Python's relatedness table is the right size, symmetric and in range, and
 the old list names only plants that exist.
@@ -219,6 +217,10 @@ the old list names only plants that exist.
 - A row's quality and relatedness, which parent is the mother, the order of rows with the same From,
   and the comparison's counts.
 - That a list is short only when there's no room for more.
-- How good the list is. It's compared with every possible list in seasons of six plants, with and
-  without a record or `--min-days`. In a larger season no single exchange would improve it, but the
-  search may miss a better list.
+- That the search considers every allowed pair, ranks lists as NOTES.md says, and stops only when no
+  single exchange would improve the list.
+
+**The list may not be the best one.** Tests compare it with every possible list in seasons of six
+plants, with and without a record or `--min-days`. But the search can miss a better list even in so
+small a season, as REVIEWS.md shows. Likewise, when the warning calls a list "the closest" to the
+overall limit, that's the closest that was found, and there may be one under the limit.
