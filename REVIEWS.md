@@ -56,3 +56,57 @@ README.md or NOTES.md names each of these. Each was tried, and none gives a warn
   number, and a lone `"` in the notes of two rows, which makes one cell of all between them.
 - 100 to 4,000 candidates, with many flowers, tied scores, 80 generations and `--crosses 9999`.
   Apart from bug 2, none took a minute.
+
+## 2027-01-09, a second review, at 6178046
+The code is as it was at the review above, so its two bugs are still open.
+
+### Bugs
+**3. Minor: two forms of a kanji are taken for one name.** 塚 has a variant, U+FA10, which has a
+code of its own in Windows' Shift JIS too. Make this file, and run it with
+`--crosses 1 --overall-limit 1`:
+
+    python3 -c 'print("""name,mother,father,score,first_flower,last_flower,flowers
+    \u585a1,,,5,2027-03-01,2027-03-10,1
+    \ufa101,,,6,2027-03-01,2027-03-10,1""")'
+
+- The right answer is one cross of the two plants, and exit code 0. The names don't differ in width,
+  case, spaces or invisible characters, and README.md, NOTES.md and the owner's ticket about widths
+  all say "No other likeness makes two names one."
+- The program said "line 3: there's already a row for …", and exited with 2. If only the first has
+  a row, a mother spelled the second way is taken for it, with no warning.
+- The owner may prefer this. If so, it's the rule that needs another sentence.
+
+### For the owner to decide
+Each of these was tried, and none gives a warning.
+- **If `--record` is given twice, the first file is ignored.** Add a second record, with only the row
+  `G1-18,G1-16,wanted`, to the end of README.md's replanning command. The barred G1-05×G2-06 and both
+  made crosses are then listed as new, and it exits with 0. A repeated `--today` acts the same way.
+- **A `failed` row that's added below a `made` one doesn't undo it.** With `G2-19,G2-06,made` and
+  then `G2-19,G2-06,failed`, the cross is still listed as made, so nothing takes its place. README.md
+  says to change the first row, but someone who keeps the record as a diary would end a cross short.
+- **A wrong year goes unnoticed.** With `--today 2026-03-16`, README.md's replanning chooses two new
+  crosses whose days ended before March 16. A plant whose dates were left at 2026 just drops out of
+  the new list.
+- **A looser overall limit can give a worse list.** README.md says that the list may not be the best.
+  Just above the lowest limit that could be reached, 13 of 200 seasons lost over 0.01 in quality to
+  another run's list that was also under that limit. The worst was
+  `nursery.plants_csv(136, 30, 3, 125, 250)` with `--crosses 8 --min-days 10`. It gives 6.958 with
+  `--overall-limit 0.1216`, though the list that 0.1215 gives is under 0.1216 too, and has 7.054.
+- **A very large file needs a large computer.** 10,000 candidates took two minutes and about 14 GB.
+  300 candidates with nearly 20,000 ancestors took a minute. If the Python process is killed, as it
+  may be when memory runs out, the program panics with exit code 101, which README.md doesn't list.
+
+### What was tried
+- 1,500 drawn seasons of 10 to 40 plants, with short flowering, few flowers, selfed parents and
+  negative scores. The old list's column matched a separate model of its rule, and the new list's
+  matched exact arithmetic. A separate weighted matching found no longer list, and a better one in
+  only 6 seasons, by 0.014 at most.
+- 100 seasons, each replanned 12 times as its record grew. No list broke a rule. Shuffling the
+  plants, or handing a list back as wanted, changed no cross or figure.
+- About 3,500 related seasons of six plants against every possible list, with the overall limit just
+  above some list's figure. All matched. Nor did any run of the 200 seasons above show another's
+  warning about the overall limit to be wrong.
+- Scores from 1e-7 to 9e12, one score far below the rest, 3,000 generations of selfing, loops in the
+  family tree, 200,000 unused ancestors, 4,000 siblings with three partners, and 50,000 barred rows.
+- Options in any order, empty or repeated; Japanese paths; an empty environment; a missing
+  main.foreign; the program's output as its input; and stopping it while Python was at work.
