@@ -869,3 +869,39 @@ test "only the warning about a short list names --min-days, from 2 up" with scen
       == "crosses: Found no list this long under the overall limit of 0.25. This one, at 0.5000, is the closest.\n"
   })
 }
+
+test "a second record is refused, since it would hide the first" with scenarios {
+  files: List<(Str, [u8])> = [
+    ("plants.csv", tunnel),
+    ("record.csv", "mother,father,status\nBeni,Aki,barred\n"),
+    ("more.csv", "mother,father,status\nFuji,Chie,wanted\n"),
+  ]
+  scenarios.run(main, autostart: false, files: files, () => {
+    result = replan("--crosses 3 --overall-limit 0.5 --record more.csv")
+    expect result.exit_code == 2 and result.stdout == ""
+    expect result.stderr.contains("--record was given twice")
+  })
+}
+
+test "any option that's given twice is refused, even with the same value" with scenarios {
+  (option, first, second) = each(
+    ("--crosses", "3", "2"),
+    ("--pair-limit", "0.25", "0.5"),
+    ("--overall-limit", "0.5", "0.9"),
+    ("--record", "record.csv", "./record.csv"),
+    ("--today", "2027-03-09", "2027-03-02"),
+    ("--min-days", "1", "2"),
+  )
+  with_files(tunnel, "mother,father,status\n", () => {
+    expect run_command("plants.csv {option} {first}").stdout.starts_with("Crossing list\n")
+    for line in [
+      "plants.csv {option} {first} {option} {first}",
+      "plants.csv {option} {first} {option}={second}",
+      "{option}={first} plants.csv {option} {second}",
+    ] {
+      result = run_command(line)
+      expect result.exit_code == 2 and result.stdout == ""
+      expect result.stderr.contains("{option} was given twice")
+    }
+  })
+}
