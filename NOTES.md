@@ -25,6 +25,7 @@
     From to its printed To, with both included.
 12. `--min-days` never rules out a pair that has that many days or more.
 13. Leaving out `--min-days` is the same as `--min-days 1`, which rules out nothing.
+14. No list is printed if an option was given twice.
 
 ## Other rules
 - There are two limits. The pair limit is on the two plants of a cross, and the overall limit is on

@@ -41,6 +41,8 @@ it stops early, which leaves its own overall relatedness above the limit.
 | `--today` | none | No cross that's still to be made is dated before this day, written like 2027-03-16. |
 | `--min-days` | 1 | The program chooses no cross with fewer days than this. It's a whole number, 1 or more. |
 
+An option that's given more than once is refused, even with the same value.
+
 *Relatedness* is 0.5 for full siblings, 0.25 for half siblings and 1 for a plant with itself, or more
 with inbreeding. *Overall relatedness* is its mean between any two of the list's parents, counting a
 plant once for each of its crosses. *Quality* is the mean of the parents' scores.

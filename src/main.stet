@@ -151,7 +151,7 @@ fn main() -> u8 {
       and message == report.shortfalls(plan).join(" ")
   }
 
-  options = cli.read<Options>("crosses") catch e { return cli.report(e) }
+  options = cli.read<Options>("crosses", reject_repeats: true) catch e { return cli.report(e) }
   exit = run(options) catch e {
     match e {
       io.Error(error) => complain(:bad_input, error.unquoted())
