@@ -905,3 +905,50 @@ test "any option that's given twice is refused, even with the same value" with s
     }
   })
 }
+
+fn refusal_of_dates(earliest: Str, latest: Str) -> CommandResult {
+  CommandResult {
+    exit_code: 2,
+    stderr: "crosses: the season's dates are 365 days or more apart, from {earliest} to {latest}\n",
+  }
+}
+
+test "a plant whose dates are last year's is refused, even if it has no flowers" with scenarios {
+  flowers = each(3, 0)
+  with_plants(tunnel.replace("2027-03-10,2027-03-22,3", "2026-03-10,2026-03-22,{flowers}"), () => {
+    expect run_command("plants.csv --crosses 3 --overall-limit 0.5")
+      == refusal_of_dates("2026-03-10 (Beni)", "2027-03-30 (Fuji)")
+  })
+}
+
+test "--today is refused if it's 365 days from one of the dates, and not if it's 364"
+    with scenarios {
+  with_plants(tunnel, () => {
+    command = "plants.csv --crosses 3 --overall-limit 0.5"
+    expect run_command("{command} --today 2026-03-30")
+      == refusal_of_dates("2026-03-30 (--today)", "2027-03-30 (Fuji)")
+    expect run_command("{command} --today 2026-03-31") == run_command(command)
+    expect run_command("{command} --today 2028-02-28").exit_code == 1
+    expect run_command("{command} --today 2028-02-29")
+      == refusal_of_dates("2027-03-01 (Aki)", "2028-02-29 (--today)")
+    expect run_command("{command} --today 0001-01-01")
+      == refusal_of_dates("0001-01-01 (--today)", "2027-03-30 (Fuji)")
+    expect run_command("{command} --today 9999-12-31")
+      == refusal_of_dates("2027-03-01 (Aki)", "9999-12-31 (--today)")
+  })
+}
+
+test "one plant's own dates can be too far apart" with scenarios {
+  with_plants(header + "Aki,,,9,2027-03-01,2028-03-10,3", () => {
+    expect run_command("plants.csv") == refusal_of_dates("2027-03-01 (Aki)", "2028-03-10 (Aki)")
+  })
+}
+
+test "a wrong year is reported before any mistake in the record" with scenarios {
+  (name, rows) =
+    each(("missing.csv", ""), ("record.csv", "Aki,Nobody,made"), ("record.csv", "Aki,Beni,wanted"))
+  with_files(tunnel, "mother,father,status\n{rows}", () => {
+    expect run_command("plants.csv --record {name} --today 2028-03-09")
+      == refusal_of_dates("2027-03-01 (Aki)", "2028-03-09 (--today)")
+  })
+}
