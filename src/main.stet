@@ -3,6 +3,7 @@ import cli
 import io
 import system
 import time { Date }
+import ./dates { are_within_a_year }
 import ./measures { is_too_related }
 import ./old_module
 import ./plan { Plan }
@@ -58,6 +59,9 @@ fn read_season(options: Options) -> Season {
       and asked_for == result.plants.map(plant => plant.name)
       and result.relatedness == rows
   }
+
+  // A wrong year would make a good record look bad, so it's reported first.
+  claim before read_record(_, candidates) { are_within_a_year(candidates, options.today) }
 
   claim if succeeds { record_fits(result) }
   claim if succeeds and options.record is none { result.record.entries.is_empty() }
@@ -132,6 +136,11 @@ fn main() -> u8 {
       and last old_module.old_list returned old_list
       and last cli.read<Options>(_, _, _, _, _) returned options
       and printed == report.page(plan, old_list, options.record is not none).bytes
+  }
+
+  // No list is printed from dates that are a year apart.
+  claim before io.write_stdout(_) {
+    last search.choose returned plan and are_within_a_year(plan.season.plants, plan.season.today)
   }
 
   claim io.write_stdout.calls.size <= 1
