@@ -26,6 +26,8 @@
 12. `--min-days` never rules out a pair that has that many days or more.
 13. Leaving out `--min-days` is the same as `--min-days 1`, which rules out nothing.
 14. No list is printed if an option was given twice.
+15. No list is printed if the season's dates are 365 days or more apart. Those are every candidate's
+    first and last flower, even if it has 0 flowers, and `--today`. 364 days is accepted.
 
 ## Other rules
 - There are two limits. The pair limit is on the two plants of a cross, and the overall limit is on

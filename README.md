@@ -62,6 +62,11 @@ It's UTF-8 CSV with these columns, in any order. Other columns are ignored.
 Every parent needs its own row. Leave an unknown parent empty. An ancestor that isn't a candidate
 leaves the last three columns empty. `flowers` is how many crosses a plant can take part in.
 
+To catch a wrong year, the program takes every candidate's `first_flower` and `last_flower`, even if
+it has 0 flowers, and `--today` if it's given. If the latest is 365 days or more after the earliest,
+it prints no list and exits with 2, before it looks at the record. The message gives both dates,
+each with its plant's name or `--today`. **A smaller slip in a date isn't caught.**
+
 Names that differ only in width, case, invisible characters or the kind or number of spaces are one
 plant, such as g1-01 and Ｇ１－０１, or ベニ and ﾍﾞﾆ. A plant may have only one row, and is printed as
 that row spells it. No other likeness makes two names one: G12 and G1², A1 and A①, ベニ and べに, a
@@ -170,6 +175,9 @@ Python's relatedness figures, rounded down to six decimal places. So a list that
 millionth over the overall limit can count as under it. The proofs are about runs that finish, and
 don't rule out a crash.
 
+No list is printed if the season's dates are 365 days or more apart, and the record isn't read.
+Dates that are closer than that are never refused as too far apart.
+
 In the new list, under the limits on the command line:
 - Paired plants are two different plants, flower together, and are under the pair limit.
 - No plant is in more crosses than it has flowers.
@@ -212,8 +220,8 @@ the old list names only plants that exist.
 
 **Only tested:**
 - Reading the options and the files. That includes which names are one plant, finding a parent's
-  row, and refusing two rows for one plant.
-- Which line, plant or option a refusal of the record names.
+  row, and refusing two rows for one plant or an option that's given twice.
+- Which line, plant, date or option a refusal names.
 - Python's relatedness values and old list, and that the old list ignores `--record`, `--today` and
   `--min-days`.
 - A row's quality and relatedness, which parent is the mother, the order of rows with the same From,

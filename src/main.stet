@@ -72,6 +72,7 @@ fn read_season(options: Options) -> Season {
   }
 
   file = plant_file.parse(io.read_text(options.plants.path()))
+  dates.check(file.candidates, options.today)
   names = file.candidates.map(plant => plant.name)
   season = Season {
     plants: file.candidates,
@@ -165,6 +166,7 @@ fn main() -> u8 {
     match e {
       io.Error(error) => complain(:bad_input, error.unquoted())
       sheet.Mistake(mistake) => complain(:bad_input, "{mistake}")
+      dates.YearApart(apart) => complain(:bad_input, "{apart}")
       BadRecord(bad) => complain(:bad_input, "in the record, {bad.problem}")
       old_module.AncestryLoop(found) =>
         complain(:bad_input, "a plant is its own ancestor: {found.names.join(" > ")}")

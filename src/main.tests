@@ -394,8 +394,8 @@ test "no cross is dated before today, which the old list ignores" with scenarios
 test "a day before any flower changes nothing, and one after the last leaves no cross"
     with scenarios {
   with_plants(greenhouse, () => {
-    expect run_command("plants.csv --today 0001-01-01") == run_command("plants.csv")
-    late = run_command("plants.csv --today 9999-12-31")
+    expect run_command("plants.csv --today 2026-03-31") == run_command("plants.csv")
+    late = run_command("plants.csv --today 2028-02-28")
     expect late.exit_code == 1 and late.stdout.starts_with("Crossing list\nNo crosses.\n")
   })
 }
