@@ -952,3 +952,37 @@ test "a wrong year is reported before any mistake in the record" with scenarios 
       == refusal_of_dates("2027-03-01 (Aki)", "2028-03-09 (--today)")
   })
 }
+
+test "among six candidates, a better list is found even if two crosses have to change"
+    with scenarios {
+  plants = header + """
+    A,,,5.3,2027-03-01,2027-03-07,1
+    B,,,5.0,2027-03-01,2027-03-05,1
+    C,,,8.3,2027-03-07,2027-03-16,1
+    D,,,5.5,2027-03-09,2027-03-18,2
+    E,,,5.5,2027-03-17,2027-03-24,2
+    F,,,5.5,2027-03-12,2027-03-22,2
+    """
+  with_plants(plants, () => {
+    expect run_command("plants.csv --crosses 4") == CommandResult {
+      stdout: """
+        Crossing list
+        #  Mother  Father  From        To          Quality  Relatedness
+        1  C       A       2027-03-07  2027-03-07    6.800       0.0000
+        2  F       D       2027-03-12  2027-03-18    5.500       0.0000
+        3  E       D       2027-03-17  2027-03-18    5.500       0.0000
+        4  E       F       2027-03-17  2027-03-22    5.500       0.0000
+
+        Comparison                      Old list  New list
+        Crosses                                3         4
+        Expected quality                   6.900     5.825
+        Overall relatedness               0.3333    0.2187
+        Different parents                      4         5
+        Most crosses of one plant              3         2
+        Pairs never in flower together         1         0
+        Plants short of flowers                1         0
+
+        """,
+    }
+  })
+}
