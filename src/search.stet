@@ -1,6 +1,7 @@
 // Chooses the crosses, by exchanging parents and whole pairs in a first list.
 import random
 import ./anneal { anneal }
+import ./best_list { is_best }
 import ./draft { Draft, Exchange, is_well_formed, partner_exchanges }
 import ./first_list { first_list }
 import ./plan { Plan }
@@ -11,6 +12,7 @@ pub fn choose(season: Season, steps: Size = 2_000_000) -> Plan {
 
   // A plan's rules are about its own season, so that has to be this one.
   claim identical(result.season, season)
+  claim if season.plants.size <= 6 { is_best(season, result.crosses) }
 
   var rng = random.new(1)  // A fixed seed, so that the same input gives the same list.
   possible = season.possible_crosses()
