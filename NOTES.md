@@ -28,6 +28,9 @@
 14. No list is printed if an option was given twice.
 15. No list is printed if the season's dates are 365 days or more apart. Those are every candidate's
     first and last flower, even if it has 0 flowers, and `--today`. 364 days is accepted.
+16. With up to six candidates, no list that keeps the rules ranks better than the printed one,
+    leaving aside the last tie-break on least related pairs. That holds with a record, `--today` and
+    `--min-days` too. With more candidates, the search may miss the best list.
 
 ## Other rules
 - There are two limits. The pair limit is on the two plants of a cross, and the overall limit is on
@@ -37,8 +40,6 @@
   related list that was found is printed, with the warning and exit code 1.
 - The search wants the most crosses, then to be under the overall limit (or as near as it can),
   then the highest quality, then the lowest overall relatedness, and last the least related pairs.
-- The search may miss the best list, but with six candidates and up to five crosses that's a bug,
-  unless all that it misses is the least related pairs.
 - Both limits are strict: a value equal to a limit is over it. But a list that's less than a
   millionth over the overall limit may count as under it.
 - One shared day of flowering is enough unless `--min-days` asks for more, and both the first and

@@ -167,6 +167,7 @@ out of the record.
 It starts with any made and wanted crosses, and takes the best others that fit. If those are too
 few, it finds the longest list that the rules allow, by a maximum matching. Then it exchanges single
 parents, whole pairs, and partners between two of the crosses that it chose, by simulated annealing.
+With up to six candidates, it also tries every possible list.
 A few dozen crosses from 1,000 candidates take about two seconds, and from 4,000 about half a minute.
 
 ## What's proved
@@ -187,6 +188,10 @@ In the new list, under the limits on the command line:
 - A cross that's still to be made isn't barred, and has a shared day on or after `--today`.
 - A cross that isn't made or wanted has at least `--min-days` days from its From to its To.
 - A plant's made rows, failed rows and crosses still to be made add up to no more than its flowers.
+
+With up to six candidates, no list that keeps those rules is better. The better list has more
+crosses, then is under the overall limit or nearer to it, then has the higher quality, and then the
+lower overall relatedness.
 
 Once a record's rows are read, it's refused exactly when a list of just its made and wanted crosses
 would break one of those rules. `--min-days` makes no difference to that.
@@ -226,11 +231,11 @@ the old list names only plants that exist.
   `--min-days`.
 - A row's quality and relatedness, which parent is the mother, the order of rows with the same From,
   and the comparison's counts.
-- That a list is short only when there's no room for more.
-- That the search considers every allowed pair, ranks lists as NOTES.md says, and stops only when no
-  single exchange would improve the list.
+- With seven or more candidates, that a list is short only when there's no room for more, and that
+  the search considers every allowed pair, ranks lists as above, and stops only when no single
+  exchange would improve the list.
+- That the least related pairs are preferred, among lists that are otherwise as good.
 
-**The list may not be the best one.** Tests compare it with every possible list in seasons of six
-plants, with and without a record or `--min-days`. But the search can miss a better list even in so
-small a season, as REVIEWS.md shows. Likewise, when the warning calls a list "the closest" to the
-overall limit, that's the closest that was found, and there may be one under the limit.
+**With seven or more candidates, the list may not be the best one.** Likewise, when the warning then
+calls a list "the closest" to the overall limit, that's the closest that was found, and there may be
+one under the limit.

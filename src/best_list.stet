@@ -1,7 +1,11 @@
-// The best of all the lists that keep the rules.
-import ./measures { is_too_related, total_ancestry, total_merit }
-import ./plan { keeps_rules }
-import ./season { Cross, Season }
+// Finds the best of all the lists that keep the rules, by trying each of them.
+part proofs/best_list
+
+import ./draft { Draft, ancestry_with_one_more, totals_ignore_order }
+import ./measures { is_too_related, total_ancestry, total_kin, total_merit }
+import ./plan { Plan, fits_if_rules_are_kept, keeps_rules, rules_ignore_order }
+import ./record { Status, has_entry }
+import ./season { Cross, Season, is_made, may_be_listed, record_fits }
 
 // No list that has the made and wanted crosses, and keeps the rules, ranks before this one.
 pub spec fn is_best(season: Season, crosses: [Cross]) -> Bool {
@@ -22,4 +26,83 @@ spec fn rank(season: Season, crosses: [Cross]) -> (Int, Int, Int, Int) {
     -total_merit(season, crosses),
     ancestry,
   )
+}
+
+pub fn best_list(season: Season) -> Draft {
+  proved require record_fits(season)
+  claim identical(result.plan.season, season)
+  claim is_best(season, result.plan.crosses)
+
+  start = Plan(season)
+  possible = season.possible_crosses()
+  prove every others: List<Cross> {
+    if keeps_rules(season, start.crosses + others) { are_among(others, possible) }
+  } by {
+    prove every at in 0..others.size { season.is_possible(others[at]) } by {
+      new_cross_is_possible(season, others, at)
+    }
+  }
+
+  best_extension(start, possible)
+}
+
+// Returns the best list that adds some of `options` to the plan, or none of them.
+fn best_extension(take plan: Plan, options: [Cross]) -> Draft {
+  claim identical(result.plan.season, old plan.season)
+  claim beats_extensions(old plan.season, result.plan.crosses, old plan.crosses, options)
+
+  spec start = plan.crosses
+  if options.is_empty() {
+    prove every others: List<Cross> {
+      if are_among(others, options) { start + others == start }
+    } by {
+      if not others.is_empty() { prove not are_among([others[0]], options) }
+    }
+
+    return Draft(plan)
+  }
+
+  var best = best_extension(copy plan, options[1..])
+  proof fits_if_rules_are_kept(plan, options[0])
+  if plan.add(options[0]) { best = better(best_extension(plan, options[1..]), best) }
+  proof either_way(best.plan.season, best.plan.crosses, start, options)
+  best
+}
+
+// Returns the first if they're as good as each other.
+pub fn better(take first: Draft, take second: Draft) -> Draft {
+  proved require identical(first.plan.season, second.plan.season)
+  claim identical(result.plan.season, old first.plan.season)
+  claim rank(result.plan.season, result.plan.crosses)
+    <= rank(result.plan.season, old first.plan.crosses)
+  claim rank(result.plan.season, result.plan.crosses)
+    <= rank(result.plan.season, old second.plan.crosses)
+
+  proof prefers_follows_rank(first, second)
+  more_crosses = second.plan.crosses.size - first.plan.crosses.size
+  if more_crosses > 0 or more_crosses == 0 and first.prefers(second.totals, first.totals) {
+    second
+  } else {
+    first
+  }
+}
+
+spec fn are_among(crosses: [Cross], options: [Cross]) -> Bool {
+  every cross in crosses {
+    any option in options { option.is_same_pair(cross) }
+  }
+}
+
+// No list that adds some of `options` to `start`, and keeps the rules, ranks before `crosses`.
+spec fn beats_extensions(
+  season: Season,
+  crosses: [Cross],
+  start: [Cross],
+  options: [Cross],
+) -> Bool {
+  every others: List<Cross> {
+    if keeps_rules(season, start + others) and are_among(others, options) {
+      rank(season, crosses) <= rank(season, start + others)
+    }
+  }
 }

@@ -22,6 +22,11 @@ fn within_pairs(season: Season, crosses: [Cross]) -> Int {
   crosses.sum(cross => season.relatedness[cross.mother][cross.father].units)
 }
 
+// `choose` tries every list of a small season, which would hide a fault in the exchanges.
+fn by_exchanges(season: Season, steps: Size) -> List<Cross> {
+  search_by_exchanges(season, steps).plan.crosses
+}
+
 fn best_rank(season: Season) -> (Int, Int, Int, Int) {
   every_list(season).map(list => rank(season, list)).min() else panic("the record fits")
 }
@@ -39,7 +44,7 @@ test "the same parents are paired so that their seedlings are least inbred" {
   season = season_of(plants, 2, [(0, 1, 0.125), (0, 2, 0.0625)])
   least_inbred = Set.of([season.cross(0, 3), season.cross(1, 2)])
   expect Set.of(choose(season).crosses) == least_inbred
-  expect Set.of(choose(season, steps: 0).crosses) == least_inbred
+  expect Set.of(by_exchanges(season, steps: 0)) == least_inbred
 }
 
 test "an exchange of partners that's refused doesn't hide one that's allowed" {
@@ -51,12 +56,12 @@ test "an exchange of partners that's refused doesn't hide one that's allowed" {
     plant("other cousin", 1, 1, march(1, 1)),
   ]
   season = season_of(plants, 3, [(3, 4, 0.125)])
-  expect choose(season, steps: 0).crosses.all(cross => season.relatedness_of(cross) == 0)
+  expect by_exchanges(season, steps: 0).all(cross => season.relatedness_of(cross) == 0)
 }
 
 test "even with no annealing, no list that differs by one cross is better" (sketch: Sketch) {
   season = sketch.season()
-  chosen = choose(season, steps: 0).crosses
+  chosen = by_exchanges(season, steps: 0)
   for list in every_list(season) {
     if list.count(cross => not chosen.any(other => other.is_same_pair(cross))) <= 1 {
       expect rank(season, chosen) <= rank(season, list)
@@ -68,7 +73,7 @@ test "even with no annealing, no other pairing of two crosses' parents is less r
   sketch: Sketch,
 ) {
   season = sketch.season()
-  chosen = choose(season, steps: 0).crosses
+  chosen = by_exchanges(season, steps: 0)
   parents = chosen.flat_map(cross => [cross.mother, cross.father]).sorted()
   for list in every_list(season) {
     changed = list.count(cross => not chosen.any(other => other.is_same_pair(cross)))
@@ -149,12 +154,9 @@ test "at real sizes with a minimum of days, no single exchange would improve the
   expect_no_better_exchange(season, steps: each(0, 2000))
 }
 
-// The short search only saves time. It misses in about one season in 20,000, and the command never
-// runs it, so a miss counts only if the full search misses too.
+// With no annealing, the exchanges often miss the best list.
 fn expect_best_list(season: Season) {
-  best = best_rank(season)
-  short = rank(season, choose(season, steps: 20_000).crosses)
-  expect best == if short == best { short } else { rank(season, choose(season).crosses) }
+  expect rank(season, choose(season, steps: 0).crosses) == best_rank(season)
 }
 
 test "in a small season, the list is the best of all" (sketch: Sketch) {
@@ -171,13 +173,28 @@ test "in a small season with a minimum of days, the list is the best that's allo
   expect_best_list(season_with_min_days(edit rng))
 }
 
+test "six candidates get the best list, however many crosses they have room for" {
+  plants = List.filled_by(6, at => plant("P{at}", Score.units(at * at * 100_000)))
+  expect_best_list(season_of(plants, each(8, 15), [(4, 5, 0.125)], overall: 0.2))
+}
+
 // These seasons are the same on every run, so this notices a weaker search and can't be unlucky.
 test "even a short search finds the best list in 200 fixed seasons" {
   set_time_limit(120s)
   var rng = random.new(1)
   for _ in 0..200 {
     season = random_sketch(edit rng).season()
-    expect rank(season, choose(season, steps: 20_000).crosses) == best_rank(season)
+    expect rank(season, by_exchanges(season, steps: 20_000)) == best_rank(season)
+  }
+}
+
+test "a short search finds the best list in 200 fixed seasons with a record or a minimum of days" {
+  set_time_limit(120s)
+  var rng = random.new(1)
+  for _ in 0..100 {
+    for season in [mid_season(edit rng), season_with_min_days(edit rng)] {
+      expect rank(season, by_exchanges(season, steps: 20_000)) == best_rank(season)
+    }
   }
 }
 
@@ -207,7 +224,7 @@ test "a list that's over the overall limit doesn't get stuck short of the least 
     ],
     overall: 0.2,
   )
-  expect rank(season, choose(season, steps: 20_000).crosses).1 == 5_625_000
+  expect rank(season, by_exchanges(season, steps: 20_000)).1 == 5_625_000
 }
 
 // A search of 20,000 steps misses this one, so it runs at full length.
@@ -226,5 +243,5 @@ test "of two far-apart lists of the same quality, the less related one is found"
     overall: 28,
   }.season()
 
-  expect rank(season, choose(season).crosses) == best_rank(season)
+  expect rank(season, by_exchanges(season, annealing_steps)) == best_rank(season)
 }

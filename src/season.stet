@@ -178,12 +178,41 @@ pub fn Season.free_flowers(self) -> List<Int> {
   List.filled_by(@plants.size, plant => @plants[plant].flowers - taken[plant])
 }
 
+// The cross is new, and could be made by itself.
+pub spec fn Season.is_possible(self, cross: Cross) -> Bool {
+  is_sound(self, cross)
+    and can_still_be_made(self, cross)
+    and not has_entry(@record.entries, cross, :made)
+    and not has_entry(@record.entries, cross, :wanted)
+    and flowers_needed(@record.entries, @record.fixed, cross.mother) < @plants[cross.mother].flowers
+    and flowers_needed(@record.entries, @record.fixed, cross.father) < @plants[cross.father].flowers
+}
+
 // Returns each new cross that could be made by itself, best first.
 pub fn Season.possible_crosses(self) -> List<Cross> {
+  claim every cross: Cross {
+    if @is_possible(cross) {
+      any listed in result { listed.is_same_pair(cross) }
+    }
+  }
+
   flowers = @free_flowers()
   var crosses = List<Cross>()
   for a in 0..@plants.size {
+    invariant every pair: Cross {
+      if @is_possible(pair) and min(pair.mother, pair.father) < a {
+        any listed in crosses { listed.is_same_pair(pair) }
+      }
+    }
+
     for b in a + 1..@plants.size {
+      invariant every pair: Cross {
+        if @is_possible(pair)
+            and (min(pair.mother, pair.father), max(pair.mother, pair.father)) < (a, b) {
+          any listed in crosses { listed.is_same_pair(pair) }
+        }
+      }
+
       cross = @cross(a, b)
       if flowers[a] > 0 and flowers[b] > 0 and @allows(cross) and @record.standing(cross) == :new {
         crosses.push(cross)

@@ -1,7 +1,7 @@
 // How a list's totals change with its crosses.
 part of draft
 
-proof fn totals_ignore_order(season: Season, a: [Cross], b: [Cross]) {
+pub proof fn totals_ignore_order(season: Season, a: [Cross], b: [Cross]) {
   require is_permutation(a, b)
   claim total_merit(season, a) == total_merit(season, b)
   claim total_within_pairs(season, a) == total_within_pairs(season, b)
@@ -15,7 +15,7 @@ proof fn relatedness_is_mutual(season: Season) {
   }
 }
 
-proof fn ancestry_with_one_more(season: Season, crosses: [Cross], last: Cross) {
+pub proof fn ancestry_with_one_more(season: Season, crosses: [Cross], last: Cross) {
   claim total_ancestry(season, crosses + [last])
     == total_ancestry(season, crosses)
       + 2 * (total_kin(season, crosses, last.mother) + total_kin(season, crosses, last.father))
