@@ -2,10 +2,10 @@
 part proofs/best_list
 
 import ./draft { Draft, ancestry_with_one_more, totals_ignore_order }
-import ./measures { is_too_related, total_ancestry, total_kin, total_merit }
-import ./plan { Plan, fits_if_rules_are_kept, keeps_rules, rules_ignore_order }
+import ./measures { is_too_related, total_ancestry, total_merit }
+import ./plan { Plan, keeps_rules }
 import ./record { Status, has_entry }
-import ./season { Cross, Season, is_made, may_be_listed, record_fits }
+import ./season { Cross, Season, may_be_listed, record_fits }
 
 // No list that has the made and wanted crosses, and keeps the rules, ranks before this one.
 pub spec fn is_best(season: Season, crosses: [Cross]) -> Bool {
@@ -33,17 +33,9 @@ pub fn best_list(season: Season) -> Draft {
   claim identical(result.plan.season, season)
   claim is_best(season, result.plan.crosses)
 
-  start = Plan(season)
   possible = season.possible_crosses()
-  prove every others: List<Cross> {
-    if keeps_rules(season, start.crosses + others) { are_among(others, possible) }
-  } by {
-    prove every at in 0..others.size { season.is_possible(others[at]) } by {
-      new_cross_is_possible(season, others, at)
-    }
-  }
-
-  best_extension(start, possible)
+  proof only_possible_crosses_fit(season, possible)
+  best_extension(Plan(season), possible)
 }
 
 // Returns the best list that adds some of `options` to the plan, or none of them.
@@ -52,19 +44,13 @@ fn best_extension(take plan: Plan, options: [Cross]) -> Draft {
   claim beats_extensions(old plan.season, result.plan.crosses, old plan.crosses, options)
 
   spec start = plan.crosses
-  if options.is_empty() {
-    prove every others: List<Cross> {
-      if are_among(others, options) { start + others == start }
-    } by {
-      if not others.is_empty() { prove not are_among([others[0]], options) }
-    }
-
+  cross = options.first() else {
+    proof nothing_to_add(plan.season, start, options)
     return Draft(plan)
   }
 
   var best = best_extension(copy plan, options[1..])
-  proof fits_if_rules_are_kept(plan, options[0])
-  if plan.add(options[0]) { best = better(best_extension(plan, options[1..]), best) }
+  if plan.add(cross) { best = better(best_extension(plan, options[1..]), best) }
   proof either_way(best.plan.season, best.plan.crosses, start, options)
   best
 }

@@ -82,27 +82,6 @@ proof fn each_cross_fits(season: Season, crosses: [Cross], at: Int) {
   prove crosses == crosses[..at] + [cross] + crosses[at + 1..]
 }
 
-pub proof fn fits_if_rules_are_kept(plan: Plan, cross: Cross) {
-  claim if keeps_rules(plan.season, plan.crosses + [cross]) {
-    is_sound(plan.season, cross)
-      and can_still_be_made(plan.season, cross)
-      and has_flower_left(plan.season, plan.crosses, cross.mother)
-      and has_flower_left(plan.season, plan.crosses, cross.father)
-      and every other in plan.crosses { are_distinct(cross, other) }
-  }
-
-  spec longer = plan.crosses + [cross]
-  prove longer[..plan.crosses.size] == plan.crosses and longer[plan.crosses.size] == cross
-  each_cross_fits(plan.season, longer, plan.crosses.size)
-  if keeps_rules(plan.season, longer) {
-    prove every i in 0..plan.season.record.fixed.size {
-      longer[i] == plan.season.record.fixed[i] and are_distinct(cross, longer[i])
-    }
-
-    prove not is_made(plan.season, cross)
-  }
-}
-
 // No work that's done or promised goes missing from a plan, or is asked for again.
 pub proof fn made_and_wanted_are_listed_once(plan: Plan, entry: Entry) {
   require plan.season.record.entries.has(entry), entry.status is :made | :wanted
@@ -141,6 +120,8 @@ pub fn Plan.add(edit self, cross: Cross) -> Bool {
       and has_flower_left(@season, old @crosses, cross.mother)
       and has_flower_left(@season, old @crosses, cross.father)
       and every other in old @crosses { are_distinct(cross, other) })
+
+  claim result or not keeps_rules(@season, old @crosses + [cross])
 
   fits = not @is_full()
     and @has_spare_flower(cross.mother)

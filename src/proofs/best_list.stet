@@ -1,6 +1,22 @@
 // Why trying each possible cross in one order, and one way round, covers every list.
 part of best_list
 
+proof fn only_possible_crosses_fit(season: Season, possible: [Cross]) {
+  require every cross: Cross {
+    if season.is_possible(cross) {
+      any listed in possible { listed.is_same_pair(cross) }
+    }
+  }
+
+  claim every others: List<Cross> {
+    if keeps_rules(season, season.record.fixed + others) { are_among(others, possible) }
+  } by {
+    prove every at in 0..others.size { season.is_possible(others[at]) } by {
+      new_cross_is_possible(season, others, at)
+    }
+  }
+}
+
 proof fn new_cross_is_possible(season: Season, others: [Cross], at: Int) {
   require keeps_rules(season, season.record.fixed + others), 0 <= at < others.size
   claim season.is_possible(others[at])
@@ -8,10 +24,6 @@ proof fn new_cross_is_possible(season: Season, others: [Cross], at: Int) {
   spec fixed = season.record.fixed
   spec cross = others[at]
   prove (fixed + others)[fixed.size + at] == cross
-  prove every i in 0..fixed.size {
-    (fixed + others)[i] == fixed[i] and not fixed[i].is_same_pair(cross)
-  }
-
   prove not has_entry(season.record.entries, cross, :made)
   prove not has_entry(season.record.entries, cross, :wanted)
   prove fixed + others == fixed + others[..at] + [cross] + others[at + 1..]
@@ -22,7 +34,6 @@ proof fn order_is_ignored(season: Season, a: [Cross], b: [Cross]) {
   require is_permutation(a, b), keeps_rules(season, a)
   claim keeps_rules(season, b) and rank(season, a) == rank(season, b)
 
-  rules_ignore_order(season, a, b)
   totals_ignore_order(season, a, b)
 }
 
@@ -50,12 +61,18 @@ proof fn bring_forward(season: Season, start: [Cross], others: [Cross], at: Int,
   claim every other in others.without(at) { not cross.is_same_pair(other) }
 
   spec rest = others.without(at)
-  prove others == others[..at] + [others[at]] + others[at + 1..]
   order_is_ignored(season, start + others, start + rest + [others[at]])
   direction_is_ignored(season, start + rest, others[at], cross)
   order_is_ignored(season, start + rest + [cross], start + [cross] + rest)
-  prove (start + [cross] + rest)[start.size] == cross
-  prove every i in 0..rest.size { (start + [cross] + rest)[start.size + 1 + i] == rest[i] }
+}
+
+proof fn nothing_to_add(season: Season, start: [Cross], options: [Cross]) {
+  require options.is_empty()
+  claim beats_extensions(season, start, start, options)
+
+  prove every others: List<Cross> {
+    if are_among(others, options) { start + others == start }
+  }
 }
 
 // A list either has the first option or doesn't.
@@ -75,8 +92,6 @@ proof fn either_way(season: Season, best: [Cross], start: [Cross], options: [Cro
     if others.find_where(other => options[0].is_same_pair(other)) is some(at) {
       bring_forward(season, start, others, at, options[0])
       prove are_among(others.without(at), options[1..])
-    } else {
-      prove are_among(others, options[1..])
     }
   }
 }
@@ -104,6 +119,4 @@ proof fn prefers_follows_rank(a: Draft, b: Draft) {
 
 proof fn ancestry_is_never_negative(season: Season, crosses: [Cross]) {
   claim total_ancestry(season, crosses) >= 0
-
-  prove every plant: Int { total_kin(season, crosses, plant) >= 0 }
 }
