@@ -44,3 +44,10 @@ def compare(crosses, easy_limit, tight_limits):
 text = plants_csv(1, founders=30, generations=4, per_generation=2000, candidates=4000)
 Path("plants.csv").write_text(text)
 assert compare(60, 0.06, [0.05])[0] <= 0.05
+
+# The breeders find their limit by trying several. Some are far out of reach, and some are just on
+# either side of the lowest that can be reached.
+for seed, founders, generations, crosses in ((2, 20, 5, 48), (3, 60, 3, 96)):
+    Path("plants.csv").write_text(plants_csv(seed, founders, generations, 1000, candidates=2000))
+    _, lowest = run(crosses, 0)
+    compare(crosses, 1.2 * lowest, [lowest / 2, lowest - 0.0001, lowest + 0.0003])
