@@ -40,6 +40,8 @@
   related list that was found is printed, with the warning and exit code 1.
 - The search wants the most crosses, then to be under the overall limit (or as near as it can),
   then the highest quality, then the lowest overall relatedness, and last the least related pairs.
+- In a large season, a run whose overall limit is just out of reach takes no more than about twice
+  as long as one whose limit can be met.
 - Both limits are strict: a value equal to a limit is over it. But a list that's less than a
   millionth over the overall limit may count as under it.
 - One shared day of flowering is enough unless `--min-days` asks for more, and both the first and

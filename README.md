@@ -168,7 +168,8 @@ It starts with any made and wanted crosses, and takes the best others that fit. 
 few, it finds the longest list that the rules allow, by a maximum matching. Then it exchanges single
 parents, whole pairs, and partners between two of the crosses that it chose, by simulated annealing.
 With up to six candidates, it also tries every possible list.
-A few dozen crosses from 1,000 candidates take about two seconds, and from 4,000 about half a minute.
+A few dozen crosses from 1,000 candidates take about two seconds, and from 4,000 about half a minute,
+even if the overall limit can't be reached.
 
 ## What's proved
 The proofs start from the options, the plants and the record's rows as they were read, and from

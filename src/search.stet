@@ -43,31 +43,47 @@ fn search_by_exchanges(season: Season, steps: Size) -> Draft {
 fn polish(edit draft: Draft, possible: [Cross]) {
   claim draft.is_no_worse_than(old draft)
 
+  var partners = List.filled(draft.plan.season.plants.size, List<u32>())
+  for cross in possible {
+    partners[cross.mother].push(u32(cross.father))
+    partners[cross.father].push(u32(cross.mother))
+  }
+
   loop {
     before = draft.totals
-    for cross in copy draft.plan.new_crosses() { improve_cross(edit draft, cross, possible) }
+    for cross in copy draft.plan.new_crosses() { improve_cross(edit draft, cross, partners) }
     improve_partners(edit draft)
     if draft.totals == before { return }
   }
 }
 
-fn improve_cross(edit draft: Draft, cross: Cross, possible: [Cross]) {
+// `partners` has the plants that each plant may be crossed with, best first.
+fn improve_cross(edit draft: Draft, cross: Cross, partners: [List<u32>]) {
   claim draft.is_no_worse_than(old draft)
 
+  vacancy = draft.vacancy(cross)
   var current = cross
-  for fresh in possible {
-    // Under the overall limit, nothing makes up for a loss of quality.
-    is_worse = draft.plan.season.merit(fresh) < draft.plan.season.merit(current)
-    if is_worse and draft.excess(draft.totals) == 0 { return }
-    if not has_flowers_for(draft.plan, current, fresh) { continue }
-    if make_if_better(edit draft, :cross(current, fresh)) { current = fresh }
+  for plant in 0..partners.size {
+    if not has_flower_for(draft.plan, current, plant) { continue }
+    for partner in partners[plant] {
+      merit = draft.plan.season.merit(Cross { mother: plant, father: partner })
+
+      // The later partners have no more merit. One that adds less ancestry than this plant may
+      // still do, but that pair is found from the partner's side.
+      if not draft.prefers(vacancy.best_case(merit, plant, plant), draft.totals) { break }
+      if not draft.prefers(vacancy.best_case(merit, plant, partner), draft.totals) { continue }
+      if not has_flower_for(draft.plan, current, partner) { continue }
+
+      fresh = draft.plan.season.cross(plant, partner)
+      if make_if_better(edit draft, :cross(current, fresh)) { current = fresh }
+    }
   }
 }
 
 // The plan would refuse the exchange anyway, but this is much quicker, and the best plants are
 // usually spent.
-fn has_flowers_for(plan: Plan, gone: Cross, fresh: Cross) -> Bool {
-  [fresh.mother, fresh.father].all(plant => gone.has(plant) or plan.has_spare_flower(plant))
+fn has_flower_for(plan: Plan, gone: Cross, plant: Size) -> Bool {
+  gone.has(plant) or plan.has_spare_flower(plant)
 }
 
 fn improve_partners(edit draft: Draft) {
