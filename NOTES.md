@@ -64,7 +64,8 @@
   row that breaks a rule, then a plant with too few flowers, and last `--crosses`.
 - `--today` doesn't apply to a made cross, even one whose shared days are still to come.
 - Names are the same plant if they differ only in case, width, invisible characters, surrounding
-  spaces, or the kind or number of spaces between words. Every control character counts as the one
+  spaces, or the kind or number of spaces between words. So are spellings that Unicode calls
+  canonically equivalent, such as U+585A and U+FA10. Every control character counts as the one
   symbol that it's printed as. No other likeness makes two names one. That holds for a row's name,
   mother and father, whether it's a candidate or an ancestor.
 - A character that Unicode gives as the full-width or half-width form of another counts as that

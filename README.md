@@ -68,10 +68,11 @@ it prints no list and exits with 2, before it looks at the record. The message g
 each with its plant's name or `--today`. **A smaller slip in a date isn't caught.**
 
 Names that differ only in width, case, invisible characters or the kind or number of spaces are one
-plant, such as g1-01 and Ｇ１－０１, or ベニ and ﾍﾞﾆ. A plant may have only one row, and is printed as
-that row spells it. No other likeness makes two names one: G12 and G1², A1 and A①, ベニ and べに, a
-Latin and a Cyrillic A, and a hyphen and the long-vowel mark ー all stay apart. So a plant that has a
-row under two such spellings is taken for two, and may be crossed with itself.
+plant, such as g1-01 and Ｇ１－０１, or ベニ and ﾍﾞﾆ. So are spellings that Unicode calls canonically
+equivalent, such as the two forms of 塚, U+585A and U+FA10. A plant may have only one row, and is
+printed as that row spells it. No other likeness makes two names one: G12 and G1², A1 and A①, ベニ
+and べに, a Latin and a Cyrillic A, and a hyphen and the long-vowel mark ー all stay apart. So a plant
+that has a row under two such spellings is taken for two, and may be crossed with itself.
 
 ## Replanning in mid-season
 Leave the plants file and `--crosses` as they were, since both cover the whole season. Add

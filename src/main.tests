@@ -355,6 +355,34 @@ test "names that are alike in other ways than width are different plants" with s
   })
 }
 
+test "two forms of a kanji are one parent, so its seedlings aren't crossed" with scenarios {
+  plants = header + """
+    \u{585a}1,,,,,,
+    Aki,\u{585a}1,,9,2027-03-01,2027-03-10,1
+    Beni,\u{fa10}1,,8,2027-03-02,2027-03-10,1
+    Chie,,,5,2027-03-03,2027-03-10,1
+    """
+  with_plants(plants, () => {
+    expect run_command("plants.csv --crosses 1 --overall-limit 1") == CommandResult {
+      stdout: """
+        Crossing list
+        #  Mother  Father  From        To          Quality  Relatedness
+        1  Chie    Aki     2027-03-03  2027-03-10    7.000       0.0000
+
+        Comparison                      Old list  New list
+        Crosses                                1         1
+        Expected quality                   7.000     7.000
+        Overall relatedness               0.5000    0.5000
+        Different parents                      2         2
+        Most crosses of one plant              1         1
+        Pairs never in flower together         0         0
+        Plants short of flowers                0         0
+
+        """,
+    }
+  })
+}
+
 // Aki and Chie are half siblings, and Fuji flowers too late for Dai and Emi.
 const greenhouse = header + """
   Old,,,,,,

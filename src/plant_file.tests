@@ -171,6 +171,17 @@ test "a half-width kana with its voicing mark is the voiced kana, and not the pl
   }
 }
 
+test "spellings that are canonically equivalent are one plant" {
+  expect is_one_plant("\u{585a}1", "\u{fa10}1")
+  for c in every_char_where(c => unicode.nfd("{c}") != "{c}") {
+    // The dot below goes before most other marks, wherever it's typed.
+    for name in ["A{c}z", "A{c}\u{323}z"] {
+      expect is_one_plant(quoted(name), quoted(unicode.nfd(name)))
+      expect is_one_plant(quoted(name), quoted(unicode.nfc(name)))
+    }
+  }
+}
+
 // NFKC is the usual way to ignore width, but it also makes ² a 2, and ㌔ into キロ.
 test "no other likeness that Unicode knows of makes two names one" {
   for c in every_char_where(c => unicode.nfkc("{c}") != unicode.nfc("{c}")) {
