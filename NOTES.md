@@ -1,11 +1,5 @@
 # Notes
 
-## Open questions
-- Should `--min-days` apply to a made or wanted cross? Its ticket leaves out any cross with too few
-  days and doesn't mention the record, but rule 9 lists every made or wanted cross. For now rule 9
-  wins: such a cross is listed however few days it has, with no warning, and its record isn't
-  refused. To drop a wanted cross that has too few days, take its row out of the record.
-
 ## Rules that must always hold
 1. Two paired plants are in flower together on at least one day.
 2. Two paired plants are less related than the limit, and no plant is paired with itself.
@@ -22,7 +16,8 @@
    limit.
 10. No cross still to be made is barred, or dated before `--today`.
 11. No cross that the program chooses has fewer days than `--min-days`, counting from its printed
-    From to its printed To, with both included.
+    From to its printed To, with both included. A made or wanted cross is listed however few days it
+    has, with no warning.
 12. `--min-days` never rules out a pair that has that many days or more.
 13. Leaving out `--min-days` is the same as `--min-days 1`, which rules out nothing.
 14. No list is printed if an option was given twice.

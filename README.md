@@ -161,8 +161,8 @@ A cross's days run from its From to its To as they're printed, with both counted
 make them fewer. Exactly that many is enough, and more earns no preference. If the number is over 1
 and the list is short, the warning names `--min-days`. The old list ignores the option.
 
-**A made or wanted cross is listed however few days it has.** To drop a wanted one, take its row
-out of the record.
+**A made or wanted cross is listed however few days it has,** with no warning. To drop a wanted one,
+take its row out of the record.
 
 ## How it chooses
 It starts with any made and wanted crosses, and takes the best others that fit. If those are too

@@ -882,6 +882,32 @@ test "a made or wanted cross is listed however few days it has" with scenarios {
   })
 }
 
+test "crosses that are too short for --min-days give no warning if they're made or wanted"
+    with scenarios {
+  with_files(tunnel, "mother,father,status\nDai,Aki,made\nBeni,Aki,wanted\n", () => {
+    expect replan("--crosses 3 --overall-limit 0.5 --today 2027-03-09 --min-days 5")
+      == CommandResult {
+        stdout: """
+          Crossing list
+          #  Mother  Father  From        To          Quality  Relatedness  Status
+          1  Dai     Aki     2027-03-08  2027-03-10    7.800       0.0000  made
+          2  Beni    Aki     2027-03-10  2027-03-10    8.500       0.0000  wanted
+          3  Beni    Chie    2027-03-10  2027-03-22    7.700       0.0000  new
+
+          Comparison                      Old list  New list
+          Crosses                                3         3
+          Expected quality                   8.000     8.000
+          Overall relatedness               0.3055    0.3055
+          Different parents                      4         4
+          Most crosses of one plant              2         2
+          Pairs never in flower together         0         0
+          Plants short of flowers                0         0
+
+          """,
+      }
+  })
+}
+
 test "a short list's warning mentions both barred pairs and --min-days" with scenarios {
   with_files(tunnel, "mother,father,status\nBeni,Chie,barred\n", () => {
     expect replan("--crosses 1 --min-days 12").stderr
