@@ -169,8 +169,9 @@ It starts with any made and wanted crosses, and takes the best others that fit. 
 few, it finds the longest list that the rules allow, by a maximum matching. Then it exchanges single
 parents, whole pairs, and partners between two of the crosses that it chose, by simulated annealing.
 With up to six candidates, it also tries every possible list.
-A few dozen crosses from 1,000 candidates take about two seconds, and from 4,000 about half a minute,
-even if the overall limit can't be reached.
+
+A few dozen crosses from 1,000 candidates take about two seconds, and from 4,000 up to half a
+minute, even if the overall limit can't be reached.
 
 ## What's proved
 The proofs start from the options, the plants and the record's rows as they were read, and from
@@ -234,9 +235,10 @@ the old list names only plants that exist.
 - A row's quality and relatedness, which parent is the mother, the order of rows with the same From,
   and the comparison's counts.
 - With seven or more candidates, that a list is short only when there's no room for more, and that
-  the search considers every allowed pair, ranks lists as above, and stops only when no single
-  exchange would improve the list.
+  the search ranks lists as above, and stops only when no single exchange would improve the list.
+  That includes the estimate by which it passes over pairs that can't help.
 - That the least related pairs are preferred, among lists that are otherwise as good.
+- How long a run takes at a tight overall limit.
 
 **With seven or more candidates, the list may not be the best one.** Likewise, when the warning then
 calls a list "the closest" to the overall limit, that's the closest that was found, and there may be

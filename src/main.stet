@@ -60,6 +60,11 @@ fn read_season(options: Options) -> Season {
       and result.relatedness == rows
   }
 
+  // Only the season's own dates are held against it.
+  claim before dates.check(plants, today) {
+    last plant_file.parse returned parsed and plants == parsed.candidates and today == options.today
+  }
+
   // A wrong year would make a good record look bad, so it's reported first.
   claim before read_record(_, candidates) { are_within_a_year(candidates, options.today) }
 
