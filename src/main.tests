@@ -1,140 +1,26 @@
-// These tests run the real main, and the real Python module, on a simulated machine.
+// Runs the real main, and the real Python module, on a simulated machine. The tests that do so are
+// in end_to_end/, in a file for each subject.
 import server/scenarios { CommandResult, run_command }
+import ./end_to_end/samples { greenhouse, garden, header, tunnel }
 
-const header = "name,mother,father,score,first_flower,last_flower,flowers\n"
+// Runs the program on this plants file, and with --record if there's a record.
+pub fn run_on(plants: Str, options: Str = "", record: Str? = none) -> CommandResult {
+  text = record else return run_with_files([("plants.csv", plants)], "plants.csv {options}")
+  run_with_files(
+    [("plants.csv", plants), ("record.csv", text)],
+    "plants.csv --record record.csv {options}",
+  )
+}
 
-// Aka and Beni are full siblings, and Dai flowers too late for Aka.
-const garden = header + """
-  Old,,,,,,
-  Older,,,,,,
-  Aka,Old,Older,9,2027-03-01,2027-03-10,2
-  Beni,Old,Older,8.5,2027-03-02,2027-03-20,2
-  Chika,,,8,2027-03-05,2027-03-25,1
-  Dai,,,7,2027-03-15,2027-03-30,2
-  Emi,,,5,2027-03-08,2027-03-28,3
-  """
-
-// Aka and Beni are first cousins, related by 0.125. Aka and Ane are full siblings, related by 0.5.
-const cousins = header + """
-  Grandmother,,,,,,
-  Grandfather,,,,,,
-  Sister,Grandmother,Grandfather,,,,
-  Brother,Grandmother,Grandfather,,,,
-  Outsider,,,,,,
-  Aka,Sister,Outsider,9,2027-03-01,2027-03-20,1
-  Ane,Sister,Outsider,8,2027-03-01,2027-03-20,1
-  Beni,,Brother,7,2027-03-01,2027-03-20,1
-  Emi,,,1,2027-03-01,2027-03-20,1
-  """
+// A test calls this directly only if it's about the command line itself.
+pub fn run_with_files(files: [(Str, [u8])], arguments: Str) -> CommandResult {
+  var result = CommandResult {}
+  scenarios.run(main, autostart: false, files: files, () => { result = run_command(arguments) })
+  result
+}
 
 fn with_plants(plants: Str, scene: fn()) {
   scenarios.run(main, autostart: false, files: [("plants.csv", plants)], scene)
-}
-
-test "the list is printed with its days, and compared with the old one" with scenarios {
-  with_plants(garden, () => {
-    expect run_command("plants.csv --crosses 2 --overall-limit 0.4") == CommandResult {
-      stdout: """
-        Crossing list
-        #  Mother  Father  From        To          Quality  Relatedness
-        1  Chika   Aka     2027-03-05  2027-03-10    8.500       0.0000
-        2  Dai     Beni    2027-03-15  2027-03-20    7.750       0.0000
-
-        Comparison                      Old list  New list
-        Crosses                                1         2
-        Expected quality                   8.500     8.125
-        Overall relatedness               0.5000    0.3125
-        Different parents                      2         4
-        Most crosses of one plant              1         1
-        Pairs never in flower together         0         0
-        Plants short of flowers                0         0
-
-        """,
-    }
-  })
-}
-
-test "the defaults are 24 crosses, and 0.25 for each limit" with scenarios {
-  with_plants(garden, () => {
-    expect run_command("plants.csv").stderr.starts_with("crosses: Found 5 of the 24 crosses")
-    expect old_module.OldModule.select(
-      count: 24,
-      pair_limit: 250_000,
-      overall_limit: 250_000,
-    ) called
-  })
-}
-
-test "both lists keep the pair limit that was asked for, and no other" with scenarios {
-  (limit, father, quality, relatedness) = each(
-    ("0.000001", "Emi", "5.000", "0.0000"),
-    ("0.125", "Emi", "5.000", "0.0000"),
-    ("0.125001", "Beni", "8.000", "0.1250"),
-    ("0.5", "Beni", "8.000", "0.1250"),
-    ("0.500001", "Ane", "8.500", "0.5000"),
-  )
-  with_plants(cousins, () => {
-    result = run_command("plants.csv --crosses 1 --overall-limit 1 --pair-limit {limit}")
-    lines = result.stdout.lines().map(line => line.words().list().join(" "))
-    expect result.exit_code == 0
-    expect lines[2] == "1 Aka {father} 2027-03-01 2027-03-20 {quality} {relatedness}"
-    expect lines[6] == "Expected quality {quality} {quality}"
-  })
-}
-
-test "a pair limit of 0 leaves both lists empty" with scenarios {
-  with_plants(cousins, () => {
-    result = run_command("plants.csv --pair-limit 0")
-    expect result.exit_code == 1
-    expect result.stdout.lines()[4].words().list() == ["Crosses", "0", "0"]
-  })
-}
-
-test "a list that falls short is printed with a warning" with scenarios {
-  with_plants(garden, () => {
-    short = run_command("plants.csv --crosses 9 --overall-limit 1")
-    expect short.exit_code == 1 and short.stdout.contains("\n5  ")
-    expect short.stderr
-      == "crosses: Found 5 of the 9 crosses wanted. Flowering dates, flowers and the pair limit left no room for more.\n"
-
-    related = run_command("plants.csv --crosses 1 --overall-limit 0.5")
-    expect related.exit_code == 1 and related.stdout.contains("\n1  Chika   Aka")
-    expect related.stderr
-      == "crosses: Found no list this long under the overall limit of 0.5. This one, at 0.5000, is the closest.\n"
-  })
-}
-
-test "an early family and a late one make all the crosses that they have room for" with scenarios {
-  // On each of 24 days, one plant of the early family ends and one of the late family begins.
-  var plants = header + "Early,,,,,,\nLate,,,,,,\n"
-  for day in 1..=24 {
-    date = "2027-03-{day.zero_pad(2)}"
-    plants.add("E{day},Early,,{day},2027-03-01,{date},1\n")
-    plants.add("L{day},Late,,{25 - day},{date},2027-03-31,1\n")
-  }
-
-  with_plants(plants, () => {
-    result = run_command("plants.csv")
-    expect result.stderr == "" and result.exit_code == 0
-    expect result.stdout.contains("\n24  L24     E24 ")
-  })
-}
-
-test "a full list that's only just under the overall limit has no warning" with scenarios {
-  with_plants(garden, () => {
-    result = run_command("plants.csv --crosses 1 --overall-limit 0.500001")
-    expect result.exit_code == 0 and result.stderr == ""
-  })
-}
-
-test "a list that's both short and too related has both warnings" with scenarios {
-  with_plants(cousins, () => {
-    result = run_command("plants.csv --crosses 3")
-    expect result.exit_code == 1
-    expect result.stderr
-      == "crosses: Found 2 of the 3 crosses wanted. Flowering dates, flowers and the pair limit left no room for more. "
-        + "Found no list this long under the overall limit of 0.25. This one, at 0.3437, is the closest.\n"
-  })
 }
 
 test "a file with no candidates gives no crosses" with scenarios {
@@ -164,16 +50,6 @@ test "a second row for a plant is refused, even with a zero-width space" with sc
   })
 }
 
-test "an impossible answer from Python is reported, and no list is printed" with scenarios {
-  with_plants(garden, () => {
-    old_module.OldModule.select.answer_next([(0, 5)])
-    expect run_command("plants.csv") == CommandResult {
-      exit_code: 3,
-      stderr: "crosses: the Python module gave an impossible answer\n",
-    }
-  })
-}
-
 test "a missing file or a wrong option is refused" with scenarios {
   with_plants(garden, () => {
     expect run_command("x.csv")
@@ -182,17 +58,6 @@ test "a missing file or a wrong option is refused" with scenarios {
       result = run_command("plants.csv {option}")
       expect result.exit_code == 2 and result.stdout == ""
     }
-  })
-}
-
-test "the comparison shows where the old list couldn't have been made" with scenarios {
-  with_plants(garden, () => {
-    // The old list is Aka and Beni with Chika, who has one flower, and then Aka with Dai.
-    expect run_command("plants.csv --crosses 3 --overall-limit 1").stdout.ends_with("""
-      Pairs never in flower together         1         0
-      Plants short of flowers                1         0
-
-      """)
   })
 }
 
@@ -220,36 +85,6 @@ test "a row with only a score is an ancestor, and gets no warning" with scenario
         Plants short of flowers                0         0
 
         """,
-    }
-  })
-}
-
-test "the number of crosses comes before the overall limit" with scenarios {
-  plants = header + """
-    A,,,9,2027-03-01,2027-03-10,2
-    B,,,8,2027-03-01,2027-03-10,1
-    C,,,7,2027-03-01,2027-03-10,1
-    """
-  with_plants(plants, () => {
-    expect run_command("plants.csv --crosses 2 --overall-limit 0.3") == CommandResult {
-      exit_code: 1,
-      stdout: """
-        Crossing list
-        #  Mother  Father  From        To          Quality  Relatedness
-        1  A       B       2027-03-01  2027-03-10    8.500       0.0000
-        2  A       C       2027-03-01  2027-03-10    8.000       0.0000
-
-        Comparison                      Old list  New list
-        Crosses                                1         2
-        Expected quality                   8.500     8.250
-        Overall relatedness               0.5000    0.3750
-        Different parents                      2         3
-        Most crosses of one plant              1         2
-        Pairs never in flower together         0         0
-        Plants short of flowers                0         0
-
-        """,
-      stderr: "crosses: Found no list this long under the overall limit of 0.3. This one, at 0.3750, is the closest.\n",
     }
   })
 }
@@ -382,17 +217,6 @@ test "two forms of a kanji are one parent, so its seedlings aren't crossed" with
     }
   })
 }
-
-// Aki and Chie are half siblings, and Fuji flowers too late for Dai and Emi.
-const greenhouse = header + """
-  Old,,,,,,
-  Aki,Old,,9,2027-03-01,2027-03-20,3
-  Beni,,,8,2027-03-03,2027-03-22,3
-  Chie,Old,,7.4,2027-03-05,2027-03-25,2
-  Dai,,,6.6,2027-03-02,2027-03-09,2
-  Emi,,,5.2,2027-03-08,2027-03-12,2
-  Fuji,,,3.1,2027-03-15,2027-03-30,2
-  """
 
 test "no cross is dated before today, which the old list ignores" with scenarios {
   with_plants(greenhouse, () => {
@@ -638,17 +462,6 @@ test "a record with no rows only adds the Status column" with scenarios {
         .replace("0.0000\n", "0.0000  new\n")
   })
 }
-
-// Aki shares one day with Beni, and three with Dai.
-const tunnel = header + """
-  Old,,,,,,
-  Aki,Old,,9,2027-03-01,2027-03-10,3
-  Beni,,,8,2027-03-10,2027-03-22,3
-  Chie,Old,,7.4,2027-03-05,2027-03-25,2
-  Dai,,,6.6,2027-03-08,2027-03-14,2
-  Emi,,,5.2,2027-03-02,2027-03-11,2
-  Fuji,,,3.1,2027-03-15,2027-03-30,2
-  """
 
 test "a minimum of one day is the default, and keeps a one-day cross" with scenarios {
   with_plants(tunnel, () => {
@@ -1004,39 +817,5 @@ test "a wrong year is reported before any mistake in the record" with scenarios 
   with_files(tunnel, "mother,father,status\n{rows}", () => {
     expect run_command("plants.csv --record {name} --today 2028-03-09")
       == refusal_of_dates("2027-03-01 (Aki)", "2028-03-09 (--today)")
-  })
-}
-
-test "among six candidates, a better list is found even if two crosses have to change"
-    with scenarios {
-  plants = header + """
-    A,,,5.3,2027-03-01,2027-03-07,1
-    B,,,5.0,2027-03-01,2027-03-05,1
-    C,,,8.3,2027-03-07,2027-03-16,1
-    D,,,5.5,2027-03-09,2027-03-18,2
-    E,,,5.5,2027-03-17,2027-03-24,2
-    F,,,5.5,2027-03-12,2027-03-22,2
-    """
-  with_plants(plants, () => {
-    expect run_command("plants.csv --crosses 4") == CommandResult {
-      stdout: """
-        Crossing list
-        #  Mother  Father  From        To          Quality  Relatedness
-        1  C       A       2027-03-07  2027-03-07    6.800       0.0000
-        2  F       D       2027-03-12  2027-03-18    5.500       0.0000
-        3  E       D       2027-03-17  2027-03-18    5.500       0.0000
-        4  E       F       2027-03-17  2027-03-22    5.500       0.0000
-
-        Comparison                      Old list  New list
-        Crosses                                3         4
-        Expected quality                   6.900     5.825
-        Overall relatedness               0.3333    0.2187
-        Different parents                      4         5
-        Most crosses of one plant              3         2
-        Pairs never in flower together         1         0
-        Plants short of flowers                1         0
-
-        """,
-    }
   })
 }
