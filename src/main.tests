@@ -1,7 +1,7 @@
 // Runs the real main, and the real Python module, on a simulated machine. The tests that do so are
 // in end_to_end/, in a file for each subject.
 import server/scenarios { CommandResult, run_command }
-import ./end_to_end/samples { greenhouse, garden, header, tunnel }
+import ./end_to_end/samples { greenhouse, header, tunnel }
 
 // Runs the program on this plants file, and with --record if there's a record.
 pub fn run_on(plants: Str, options: Str = "", record: Str? = none) -> CommandResult {
@@ -21,201 +21,6 @@ pub fn run_with_files(files: [(Str, [u8])], arguments: Str) -> CommandResult {
 
 fn with_plants(plants: Str, scene: fn()) {
   scenarios.run(main, autostart: false, files: [("plants.csv", plants)], scene)
-}
-
-test "a file with no candidates gives no crosses" with scenarios {
-  with_plants(header, () => {
-    result = run_command("plants.csv")
-    expect result.exit_code == 1 and result.stdout.starts_with("Crossing list\nNo crosses.\n")
-  })
-}
-
-test "a mistake in the file is reported, and no list is printed" with scenarios {
-  (rows, message) = each(
-    ("A,Z,,,,,", "line 2: the parent Z has no row of its own"),
-    ("A,B,,,,,\nB,A,,,,,", "a plant is its own ancestor: A > B > A"),
-  )
-  with_plants(header + rows, () => {
-    expect run_command("plants.csv")
-      == CommandResult { exit_code: 2, stderr: "crosses: {message}\n" }
-  })
-}
-
-test "a second row for a plant is refused, even with a zero-width space" with scenarios {
-  with_plants(garden + "\nChika\u{200b},,,8,2027-03-05,2027-03-25,1", () => {
-    expect run_command("plants.csv") == CommandResult {
-      exit_code: 2,
-      stderr: "crosses: line 9: there's already a row for Chika\u{200b}\n",
-    }
-  })
-}
-
-test "a missing file or a wrong option is refused" with scenarios {
-  with_plants(garden, () => {
-    expect run_command("x.csv")
-      == CommandResult { exit_code: 2, stderr: "crosses: x.csv: no such file or folder\n" }
-    for option in ["--crosses 0", "--pair-limit 2.5", "--overall-limit=-0.1"] {
-      result = run_command("plants.csv {option}")
-      expect result.exit_code == 2 and result.stdout == ""
-    }
-  })
-}
-
-test "a row with only a score is an ancestor, and gets no warning" with scenarios {
-  plants = header + """
-    Old,,,9.9,,,
-    A,Old,,6,2027-03-01,2027-03-10,1
-    B,,,5,2027-03-01,2027-03-10,1
-    C,Old,,5.5,2027-03-01,2027-03-10,1
-    """
-  with_plants(plants, () => {
-    expect run_command("plants.csv --crosses 1 --overall-limit 0.9") == CommandResult {
-      stdout: """
-        Crossing list
-        #  Mother  Father  From        To          Quality  Relatedness
-        1  A       B       2027-03-01  2027-03-10    5.500       0.0000
-
-        Comparison                      Old list  New list
-        Crosses                                1         1
-        Expected quality                   5.500     5.500
-        Overall relatedness               0.5000    0.5000
-        Different parents                      2         2
-        Most crosses of one plant              1         1
-        Pairs never in flower together         0         0
-        Plants short of flowers                0         0
-
-        """,
-    }
-  })
-}
-
-test "a second row for a plant is refused, even with full-width digits" with scenarios {
-  plants = header + """
-    栃木27号,,,9,2027-03-01,2027-03-10,2
-    栃木２７号,,,9,2027-03-01,2027-03-10,2
-    B,,,5,2027-03-01,2027-03-10,2
-    """
-  with_plants(plants, () => {
-    expect run_command("plants.csv --crosses 3 --overall-limit 0.9") == CommandResult {
-      exit_code: 2,
-      stderr: "crosses: line 3: there's already a row for 栃木２７号\n",
-    }
-  })
-}
-
-test "an ancestor's row for a candidate is refused, even in half-width kana" with scenarios {
-  plants = header + """
-    ベニ,,,9,2027-03-01,2027-03-10,2
-    B,,,5,2027-03-01,2027-03-10,2
-    ﾍﾞﾆ,,,,,,
-    """
-  with_plants(plants, () => {
-    expect run_command("plants.csv --crosses 1 --overall-limit 0.9")
-      == CommandResult { exit_code: 2, stderr: "crosses: line 4: there's already a row for ﾍﾞﾆ\n" }
-  })
-}
-
-test "a parent is found in either width, and a plant is printed as its row spells it"
-    with scenarios {
-  plants = header + """
-    栃木27号,,,,,,
-    ベニ,,,,,,
-    Ｇ１－０１,栃木２７号,,9,2027-03-01,2027-03-10,1
-    G1-02,栃木27号,ﾍﾞﾆ,8,2027-03-01,2027-03-10,1
-    G1-03,ベニ,,7,2027-03-01,2027-03-10,1
-    G2-01,g1-01,,6,2027-03-01,2027-03-10,1
-    """
-  with_plants(plants, () => {
-    expect run_command("plants.csv --crosses 2 --overall-limit 0.9") == CommandResult {
-      stdout: """
-        Crossing list
-        #  Mother      Father  From        To          Quality  Relatedness
-        1  Ｇ１－０１  G1-03   2027-03-01  2027-03-10    8.000       0.0000
-        2  G1-02       G2-01   2027-03-01  2027-03-10    7.000       0.1250
-
-        Comparison                      Old list  New list
-        Crosses                                2         2
-        Expected quality                   7.500     7.500
-        Overall relatedness               0.3906    0.3906
-        Different parents                      4         4
-        Most crosses of one plant              1         1
-        Pairs never in flower together         0         0
-        Plants short of flowers                0         0
-
-        """,
-    }
-  })
-}
-
-test "a plant can't be its own mother in another width" with scenarios {
-  plants = header + """
-    G1,ｇ１,,9,2027-03-01,2027-03-10,2
-    B,,,5,2027-03-01,2027-03-10,2
-    """
-  with_plants(plants, () => {
-    expect run_command("plants.csv --crosses 1 --overall-limit 0.9")
-      == CommandResult { exit_code: 2, stderr: "crosses: a plant is its own ancestor: G1 > G1\n" }
-  })
-}
-
-test "names that are alike in other ways than width are different plants" with scenarios {
-  plants = header + """
-    G12,,,9,2027-03-01,2027-03-10,1
-    G1²,,,8,2027-03-01,2027-03-10,1
-    ベニ,,,7,2027-03-11,2027-03-20,1
-    べに,,,6,2027-03-11,2027-03-20,1
-    A1,,,5,2027-03-21,2027-03-30,1
-    A①,,,4,2027-03-21,2027-03-30,1
-    """
-  with_plants(plants, () => {
-    expect run_command("plants.csv --crosses 3 --overall-limit 0.9") == CommandResult {
-      stdout: """
-        Crossing list
-        #  Mother  Father  From        To          Quality  Relatedness
-        1  G12     G1²     2027-03-01  2027-03-10    8.500       0.0000
-        2  ベニ    べに    2027-03-11  2027-03-20    6.500       0.0000
-        3  A1      A①      2027-03-21  2027-03-30    4.500       0.0000
-
-        Comparison                      Old list  New list
-        Crosses                                3         3
-        Expected quality                   8.000     6.500
-        Overall relatedness               0.3333    0.1666
-        Different parents                      4         6
-        Most crosses of one plant              3         1
-        Pairs never in flower together         2         0
-        Plants short of flowers                1         0
-
-        """,
-    }
-  })
-}
-
-test "two forms of a kanji are one parent, so its seedlings aren't crossed" with scenarios {
-  plants = header + """
-    \u{585a}1,,,,,,
-    Aki,\u{585a}1,,9,2027-03-01,2027-03-10,1
-    Beni,\u{fa10}1,,8,2027-03-02,2027-03-10,1
-    Chie,,,5,2027-03-03,2027-03-10,1
-    """
-  with_plants(plants, () => {
-    expect run_command("plants.csv --crosses 1 --overall-limit 1") == CommandResult {
-      stdout: """
-        Crossing list
-        #  Mother  Father  From        To          Quality  Relatedness
-        1  Chie    Aki     2027-03-03  2027-03-10    7.000       0.0000
-
-        Comparison                      Old list  New list
-        Crosses                                1         1
-        Expected quality                   7.000     7.000
-        Overall relatedness               0.5000    0.5000
-        Different parents                      2         2
-        Most crosses of one plant              1         1
-        Pairs never in flower together         0         0
-        Plants short of flowers                0         0
-
-        """,
-    }
-  })
 }
 
 test "no cross is dated before today, which the old list ignores" with scenarios {
@@ -674,12 +479,6 @@ test "a minimum that isn't a whole number from 1 up is refused" with scenarios {
   })
 }
 
-test "the help has --min-days" with scenarios {
-  with_plants(tunnel, () => {
-    expect run_command("--help").stdout.contains("--min-days N ")
-  })
-}
-
 test "a made or wanted cross is listed however few days it has" with scenarios {
   with_files(tunnel, "mother,father,status\nAki,Beni,made\nAki,Dai,wanted\n", () => {
     result = replan("--crosses 3 --overall-limit 0.9 --today 2027-03-10 --min-days 4")
@@ -734,42 +533,6 @@ test "only the warning about a short list names --min-days, from 2 up" with scen
     expect run_command("plants.csv --min-days 2").stderr.contains("--min-days")
     expect run_command("plants.csv --crosses 1 --min-days 2").stderr
       == "crosses: Found no list this long under the overall limit of 0.25. This one, at 0.5000, is the closest.\n"
-  })
-}
-
-test "a second record is refused, since it would hide the first" with scenarios {
-  files: List<(Str, [u8])> = [
-    ("plants.csv", tunnel),
-    ("record.csv", "mother,father,status\nBeni,Aki,barred\n"),
-    ("more.csv", "mother,father,status\nFuji,Chie,wanted\n"),
-  ]
-  scenarios.run(main, autostart: false, files: files, () => {
-    result = replan("--crosses 3 --overall-limit 0.5 --record more.csv")
-    expect result.exit_code == 2 and result.stdout == ""
-    expect result.stderr.contains("--record was given twice")
-  })
-}
-
-test "any option that's given twice is refused, even with the same value" with scenarios {
-  (option, first, second) = each(
-    ("--crosses", "3", "2"),
-    ("--pair-limit", "0.25", "0.5"),
-    ("--overall-limit", "0.5", "0.9"),
-    ("--record", "record.csv", "./record.csv"),
-    ("--today", "2027-03-09", "2027-03-02"),
-    ("--min-days", "1", "2"),
-  )
-  with_files(tunnel, "mother,father,status\n", () => {
-    expect run_command("plants.csv {option} {first}").stdout.starts_with("Crossing list\n")
-    for line in [
-      "plants.csv {option} {first} {option} {first}",
-      "plants.csv {option} {first} {option}={second}",
-      "{option}={first} plants.csv {option} {second}",
-    ] {
-      result = run_command(line)
-      expect result.exit_code == 2 and result.stdout == ""
-      expect result.stderr.contains("{option} was given twice")
-    }
   })
 }
 
