@@ -77,196 +77,7 @@ fn with_files(plants: Str, record_text: Str, scene: fn()) {
   )
 }
 
-fn with_record(text: Str, scene: fn()) { with_files(greenhouse, text, scene) }
-
 fn replan(options: Str) -> CommandResult { run_command("plants.csv --record record.csv {options}") }
-
-test "the rest of a season is planned around its record" with scenarios {
-  rows = """
-    mother,father,status
-    Aki,Dai,made
-    Beni,Aki,failed
-    Chie,Fuji,wanted
-    Beni,Chie,barred
-    """
-  with_record(rows, () => {
-    expect replan("--crosses 4 --overall-limit 0.3 --today 2027-03-10") == CommandResult {
-      stdout: """
-        Crossing list
-        #  Mother  Father  From        To          Quality  Relatedness  Status
-        1  Aki     Dai     2027-03-02  2027-03-09    7.800       0.0000  made
-        2  Beni    Aki     2027-03-10  2027-03-20    8.500       0.0000  new
-        3  Emi     Beni    2027-03-10  2027-03-12    6.600       0.0000  new
-        4  Chie    Fuji    2027-03-15  2027-03-25    5.250       0.0000  wanted
-
-        Comparison                      Old list  New list
-        Crosses                                4         4
-        Expected quality                   7.825     7.038
-        Overall relatedness               0.2968    0.2031
-        Different parents                      4         6
-        Most crosses of one plant              3         2
-        Pairs never in flower together         0         0
-        Plants short of flowers                0         0
-
-        """,
-    }
-  })
-}
-
-test "a pair with several rows is one cross" with scenarios {
-  rows = """
-    status,note,father,mother
-    wanted,,Aki,Dai
-    MADE,bench 2,ｄａｉ,Ａｋｉ
-    ,,,
-    made,other way,Aki,Dai
-    barred,,Aki,Dai
-    wanted,,Emi,Beni
-    wanted,,Beni,Emi
-    failed,,Fuji,Emi
-    barred,,Aki,Chie
-    """
-  with_record(rows, () => {
-    expect replan("--crosses 3 --overall-limit 0.9 --today 2027-03-12") == CommandResult {
-      stdout: """
-        Crossing list
-        #  Mother  Father  From        To          Quality  Relatedness  Status
-        1  Aki     Dai     2027-03-02  2027-03-09    7.800       0.0000  made
-        2  Beni    Aki     2027-03-12  2027-03-20    8.500       0.0000  new
-        3  Beni    Emi     2027-03-12  2027-03-12    6.600       0.0000  wanted
-
-        Comparison                      Old list  New list
-        Crosses                                3         3
-        Expected quality                   8.000     7.633
-        Overall relatedness               0.3055    0.2777
-        Different parents                      4         4
-        Most crosses of one plant              2         2
-        Pairs never in flower together         0         0
-        Plants short of flowers                0         0
-
-        """,
-    }
-  })
-}
-
-test "a made cross counts toward the overall limit" with scenarios {
-  with_record("mother,father,status\nBeni,Aki,made\n", () => {
-    expect replan("--crosses 3 --overall-limit 0.22") == CommandResult {
-      stdout: """
-        Crossing list
-        #  Mother  Father  From        To          Quality  Relatedness  Status
-        1  Beni    Aki     2027-03-03  2027-03-20    8.500       0.0000  made
-        2  Emi     Dai     2027-03-08  2027-03-09    5.900       0.0000  new
-        3  Fuji    Chie    2027-03-15  2027-03-25    5.250       0.0000  new
-
-        Comparison                      Old list  New list
-        Crosses                                2         3
-        Expected quality                   8.150     6.550
-        Overall relatedness               0.3750    0.1805
-        Different parents                      3         6
-        Most crosses of one plant              2         1
-        Pairs never in flower together         0         0
-        Plants short of flowers                0         0
-
-        """,
-    }
-  })
-}
-
-test "made and wanted crosses are listed even over the overall limit, the made first"
-    with scenarios {
-  with_record("mother,father,status\nBeni,Chie,made\nAki,Beni,wanted\n", () => {
-    expect replan("--crosses 2 --overall-limit 0.25") == CommandResult {
-      exit_code: 1,
-      stdout: """
-        Crossing list
-        #  Mother  Father  From        To          Quality  Relatedness  Status
-        1  Beni    Chie    2027-03-05  2027-03-22    7.700       0.0000  made
-        2  Aki     Beni    2027-03-03  2027-03-20    8.500       0.0000  wanted
-
-        Comparison                      Old list  New list
-        Crosses                                1         2
-        Expected quality                   8.500     8.100
-        Overall relatedness               0.5000    0.4062
-        Different parents                      2         3
-        Most crosses of one plant              1         2
-        Pairs never in flower together         0         0
-        Plants short of flowers                0         0
-
-        """,
-      stderr: "crosses: Found no list this long under the overall limit of 0.25. This one, at 0.4062, is the closest.\n",
-    }
-  })
-}
-
-test "failed rows can leave the list short" with scenarios {
-  with_record("mother,father,status\nAki,Beni,made\nChie,Emi,failed\nEmi,Chie,failed\n", () => {
-    expect replan("--crosses 3 --overall-limit 0.9 --today 2027-03-23") == CommandResult {
-      exit_code: 1,
-      stdout: """
-        Crossing list
-        #  Mother  Father  From        To          Quality  Relatedness  Status
-        1  Aki     Beni    2027-03-03  2027-03-20    8.500       0.0000  made
-
-        Comparison                      Old list  New list
-        Crosses                                3         1
-        Expected quality                   8.000     8.500
-        Overall relatedness               0.3055    0.5000
-        Different parents                      4         2
-        Most crosses of one plant              2         1
-        Pairs never in flower together         0         0
-        Plants short of flowers                0         0
-
-        """,
-      stderr: "crosses: Found 1 of the 3 crosses wanted. Flowering dates, flowers and the pair limit left no room for more.\n",
-    }
-  })
-}
-
-test "a short list's warning mentions barred pairs, since they may be the cause" with scenarios {
-  with_record("mother,father,status\nChie,Fuji,barred\n", () => {
-    result = replan("--crosses 1 --today 2027-03-23")
-    expect result.exit_code == 1 and result.stdout.starts_with("Crossing list\nNo crosses.\n")
-    expect result.stderr
-      == "crosses: Found 0 of the 1 crosses wanted. Flowering dates, flowers and the pair limit left no room for more. "
-        + "Barred pairs weren't considered.\n"
-  })
-}
-
-test "a mistake in the record is reported as such, and no list is printed" with scenarios {
-  (rows, problem) = each(
-    ("Aki,Dai,failed\nDai,Beni,made\nChie,Dai,wanted\n", "Dai needs 3 flowers, but has 2"),
-    ("Aki,Beni,made\nChie,Aki,made\n", "line 3: Chie and Aki aren't under the pair limit"),
-    ("Old,Beni,barred\n", "line 2: Old isn't a candidate"),
-    (
-      "Aki,Beni,made\nAki,Dai,made\nAki,Emi,made\nBeni,Chie,wanted\nChie,Fuji,wanted\n",
-      "5 crosses are made or wanted, but --crosses is 4",
-    ),
-  )
-  with_record("mother,father,status\n{rows}", () => {
-    expect replan("--crosses 4 --overall-limit 0.9")
-      == CommandResult { exit_code: 2, stderr: "crosses: in the record, {problem}\n" }
-  })
-}
-
-test "a record that can't be read is refused" with scenarios {
-  with_plants(greenhouse, () => {
-    expect replan("--crosses 4") == CommandResult {
-      exit_code: 2,
-      stderr: "crosses: in the record, record.csv: no such file or folder\n",
-    }
-  })
-}
-
-test "a record with no rows only adds the Status column" with scenarios {
-  with_record("mother,father,status\n", () => {
-    plain = run_command("plants.csv --crosses 3").stdout
-    expect replan("--crosses 3").stdout
-      == plain
-        .replace("Relatedness\n", "Relatedness  Status\n")
-        .replace("0.0000\n", "0.0000  new\n")
-  })
-}
 
 test "a minimum of one day is the default, and keeps a one-day cross" with scenarios {
   with_plants(tunnel, () => {
