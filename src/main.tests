@@ -1,7 +1,7 @@
 // Runs the real main, and the real Python module, on a simulated machine. The tests that do so are
 // in end_to_end/, in a file for each subject.
 import server/scenarios { CommandResult, run_command }
-import ./end_to_end/samples { greenhouse, header, tunnel }
+import ./end_to_end/samples { header, tunnel }
 
 // Runs the program on this plants file, and with --record if there's a record.
 pub fn run_on(plants: Str, options: Str = "", record: Str? = none) -> CommandResult {
@@ -21,51 +21,6 @@ pub fn run_with_files(files: [(Str, [u8])], arguments: Str) -> CommandResult {
 
 fn with_plants(plants: Str, scene: fn()) {
   scenarios.run(main, autostart: false, files: [("plants.csv", plants)], scene)
-}
-
-test "no cross is dated before today, which the old list ignores" with scenarios {
-  with_plants(greenhouse, () => {
-    expect run_command("plants.csv --crosses 3 --overall-limit 0.9 --today 2027-03-22")
-      == CommandResult {
-        stdout: """
-          Crossing list
-          #  Mother  Father  From        To          Quality  Relatedness
-          1  Chie    Beni    2027-03-22  2027-03-22    7.700       0.0000
-          2  Fuji    Beni    2027-03-22  2027-03-22    5.550       0.0000
-          3  Fuji    Chie    2027-03-22  2027-03-25    5.250       0.0000
-
-          Comparison                      Old list  New list
-          Crosses                                3         3
-          Expected quality                   8.000     6.167
-          Overall relatedness               0.3055    0.3333
-          Different parents                      4         3
-          Most crosses of one plant              2         2
-          Pairs never in flower together         0         0
-          Plants short of flowers                0         0
-
-          """,
-      }
-  })
-}
-
-test "a day before any flower changes nothing, and one after the last leaves no cross"
-    with scenarios {
-  with_plants(greenhouse, () => {
-    expect run_command("plants.csv --today 2026-03-31") == run_command("plants.csv")
-    late = run_command("plants.csv --today 2028-02-28")
-    expect late.exit_code == 1 and late.stdout.starts_with("Crossing list\nNo crosses.\n")
-  })
-}
-
-test "a bad date is refused" with scenarios {
-  with_plants(greenhouse, () => {
-    for date in [
-      "", "2027-02-29", "2027-3-16", "2027/03/16", "20270316", "20893", "２０２７-03-16",
-    ] {
-      result = run_command("plants.csv --today={date}")
-      expect result.exit_code == 2 and result.stdout == "" and result.stderr.contains("--today")
-    }
-  })
 }
 
 fn with_files(plants: Str, record_text: Str, scene: fn()) {
@@ -344,52 +299,5 @@ test "only the warning about a short list names --min-days, from 2 up" with scen
     expect run_command("plants.csv --min-days 2").stderr.contains("--min-days")
     expect run_command("plants.csv --crosses 1 --min-days 2").stderr
       == "crosses: Found no list this long under the overall limit of 0.25. This one, at 0.5000, is the closest.\n"
-  })
-}
-
-fn refusal_of_dates(earliest: Str, latest: Str) -> CommandResult {
-  CommandResult {
-    exit_code: 2,
-    stderr: "crosses: the season's dates are 365 days or more apart, from {earliest} to {latest}\n",
-  }
-}
-
-test "a plant whose dates are last year's is refused, even if it has no flowers" with scenarios {
-  flowers = each(3, 0)
-  with_plants(tunnel.replace("2027-03-10,2027-03-22,3", "2026-03-10,2026-03-22,{flowers}"), () => {
-    expect run_command("plants.csv --crosses 3 --overall-limit 0.5")
-      == refusal_of_dates("2026-03-10 (Beni)", "2027-03-30 (Fuji)")
-  })
-}
-
-test "--today is refused if it's 365 days from one of the dates, and not if it's 364"
-    with scenarios {
-  with_plants(tunnel, () => {
-    command = "plants.csv --crosses 3 --overall-limit 0.5"
-    expect run_command("{command} --today 2026-03-30")
-      == refusal_of_dates("2026-03-30 (--today)", "2027-03-30 (Fuji)")
-    expect run_command("{command} --today 2026-03-31") == run_command(command)
-    expect run_command("{command} --today 2028-02-28").exit_code == 1
-    expect run_command("{command} --today 2028-02-29")
-      == refusal_of_dates("2027-03-01 (Aki)", "2028-02-29 (--today)")
-    expect run_command("{command} --today 0001-01-01")
-      == refusal_of_dates("0001-01-01 (--today)", "2027-03-30 (Fuji)")
-    expect run_command("{command} --today 9999-12-31")
-      == refusal_of_dates("2027-03-01 (Aki)", "9999-12-31 (--today)")
-  })
-}
-
-test "one plant's own dates can be too far apart" with scenarios {
-  with_plants(header + "Aki,,,9,2027-03-01,2028-03-10,3", () => {
-    expect run_command("plants.csv") == refusal_of_dates("2027-03-01 (Aki)", "2028-03-10 (Aki)")
-  })
-}
-
-test "a wrong year is reported before any mistake in the record" with scenarios {
-  (name, rows) =
-    each(("missing.csv", ""), ("record.csv", "Aki,Nobody,made"), ("record.csv", "Aki,Beni,wanted"))
-  with_files(tunnel, "mother,father,status\n{rows}", () => {
-    expect run_command("plants.csv --record {name} --today 2028-03-09")
-      == refusal_of_dates("2027-03-01 (Aki)", "2028-03-09 (--today)")
   })
 }
