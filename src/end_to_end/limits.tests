@@ -25,6 +25,30 @@ test "both lists keep the pair limit that was asked for, and no other" with scen
   expect lines[6] == "Expected quality {quality} {quality}"
 }
 
+test "a pair limit of 0.5 lets in half siblings, but no pair that's related by 0.5" with scenarios {
+  // Aki and Beni are full siblings, and Dai is as related to each of them. Chie is a half sibling.
+  plants = header + """
+    Old,,,,,,
+    Older,,,,,,
+    Sister,Old,Older,,,,
+    Brother,Old,Older,,,,
+    Aki,Old,Older,9,2027-03-01,2027-03-20,2
+    Beni,Old,Older,8.4,2027-03-02,2027-03-20,2
+    Chie,Old,,8,2027-03-03,2027-03-20,1
+    Dai,Sister,Brother,7,2027-03-04,2027-03-20,1
+    Emi,,,3,2027-03-05,2027-03-20,1
+    """
+  expect run_on(plants, "--crosses 2 --overall-limit 0.9 --pair-limit 0.5") == printed(
+    """
+      #  Mother  Father  From        To          Quality  Relatedness
+      1  Chie    Aki     2027-03-03  2027-03-20    8.500       0.2500
+      2  Emi     Aki     2027-03-05  2027-03-20    6.000       0.0000
+      """,
+    old_list: figures(2, 8.350, 0.5625, parents: 3, most_uses: 2, short: 1),
+    new_list: figures(2, 7.250, 0.4375, parents: 3, most_uses: 2),
+  )
+}
+
 test "a pair limit of 0 leaves both lists empty" with scenarios {
   result = run_on(cousins, "--pair-limit 0")
   expect result.exit_code == 1

@@ -26,6 +26,34 @@ test "the comparison shows where the old list couldn't have been made" with scen
     """)
 }
 
+test "distant relatives are crossed, and their relatedness is shown" with scenarios {
+  // Aki and Beni have one grandparent in common.
+  plants = header + """
+    Old,,,,,,
+    P1,Old,,,,,
+    P2,Old,,,,,
+    Q1,,,,,,
+    Q2,Q1,,,,,
+    Aki,P1,,9,2027-03-01,2027-03-20,1
+    Beni,P2,Q1,8,2027-03-02,2027-03-20,1
+    Chie,Old,,7,2027-03-03,2027-03-20,1
+    Dai,Q2,,6,2027-03-04,2027-03-20,1
+    Emi,,,3,2027-03-05,2027-03-20,1
+    Fuji,,,2,2027-03-06,2027-03-20,1
+    Gin,,,1,2027-03-07,2027-03-20,1
+    Hana,,,0,2027-03-08,2027-03-20,1
+    """
+  expect run_on(plants, "--crosses 2 --overall-limit 0.9") == printed(
+    """
+      #  Mother  Father  From        To          Quality  Relatedness
+      1  Beni    Aki     2027-03-02  2027-03-20    8.500       0.0625
+      2  Dai     Chie    2027-03-04  2027-03-20    6.500       0.0000
+      """,
+    old_list: figures(2, 8.250, 0.4375, parents: 3, most_uses: 2, short: 1),
+    new_list: figures(2, 7.500, 0.3046, parents: 4, most_uses: 1),
+  )
+}
+
 test "among six candidates, a better list is found even if two crosses have to change"
     with scenarios {
   plants = header + """
@@ -46,6 +74,30 @@ test "among six candidates, a better list is found even if two crosses have to c
       """,
     old_list: figures(3, 6.900, 0.3333, parents: 4, most_uses: 3, apart: 1, short: 1),
     new_list: figures(4, 5.825, 0.2187, parents: 5, most_uses: 2),
+  )
+}
+
+test "the best cross is given up to fill the list, even for plants with negative scores"
+    with scenarios {
+  // Aki with Beni would leave Chie and Dai with no partner.
+  plants = header + """
+    Aki,,,9,2027-03-05,2027-03-15,1
+    Beni,,,8,2027-03-15,2027-03-20,1
+    Chie,,,2,2027-03-01,2027-03-05,1
+    Dai,,,-1.001,2027-03-20,2027-03-22,1
+    Emi,,,-3,2027-03-25,2027-03-28,1
+    Fuji,,,-4.001,2027-03-26,2027-03-30,1
+    Gin,,,7,2027-04-05,2027-04-10,4
+    """
+  expect run_on(plants, "--crosses 3 --overall-limit 0.25") == printed(
+    """
+      #  Mother  Father  From        To          Quality  Relatedness
+      1  Aki     Chie    2027-03-05  2027-03-05    5.500       0.0000
+      2  Dai     Beni    2027-03-20  2027-03-20    3.500       0.0000
+      3  Fuji    Emi     2027-03-26  2027-03-28   -3.501       0.0000
+      """,
+    old_list: figures(2, 8.250, 0.3750, parents: 3, most_uses: 2, apart: 1, short: 1),
+    new_list: figures(3, 1.833, 0.1666, parents: 6, most_uses: 1),
   )
 }
 

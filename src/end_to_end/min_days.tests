@@ -134,9 +134,7 @@ test "a leap day counts, and a short list's warning names --min-days" with scena
 test "a minimum longer than the season leaves no cross, and the old list as it was" with scenarios {
   expect run_on(tunnel, "--crosses 2 --overall-limit 0.9 --min-days 9999999")
     == printed(
-      """
-        No crosses.
-        """,
+      "No crosses.",
       old_list: figures(2, 8.150, 0.3750, parents: 3, most_uses: 2),
       new_list: no_figures,
       warnings: [too_few(0, wanted: 2), short_pairs_left_out],

@@ -2,7 +2,7 @@
 import server/scenarios
 import ../main { run_on }
 import ./output { barred_pairs_left_out, figures, printed, refusal, too_few, too_related, warning }
-import ./samples { greenhouse, record_header }
+import ./samples { greenhouse, header, record_header }
 
 test "the rest of a season is planned around its record" with scenarios {
   record = """
@@ -109,6 +109,26 @@ test "a short list's warning mentions barred pairs, since they may be the cause"
   expect result.stderr == warning([too_few(0, wanted: 1), barred_pairs_left_out])
 }
 
+test "the note on barred pairs comes before the warning about the overall limit" with scenarios {
+  plants = header + """
+    Aki,,,9,2027-03-01,2027-03-10,2
+    Beni,,,8,2027-03-02,2027-03-10,2
+    Chie,,,7,2027-03-03,2027-03-10,2
+    """
+  record = record_header + "Beni,Aki,barred\n"
+  expect run_on(plants, "--crosses 3 --overall-limit 0.3", record)
+    == printed(
+      """
+        #  Mother  Father  From        To          Quality  Relatedness  Status
+        1  Chie    Aki     2027-03-03  2027-03-10    8.000       0.0000  new
+        2  Chie    Beni    2027-03-03  2027-03-10    7.500       0.0000  new
+        """,
+      old_list: figures(2, 8.250, 0.3750, parents: 3, most_uses: 2),
+      new_list: figures(2, 7.750, 0.3750, parents: 3, most_uses: 2),
+      warnings: [too_few(2, wanted: 3), barred_pairs_left_out, too_related("0.3750", limit: "0.3")],
+    )
+}
+
 test "a mistake in the record is reported as such, and no list is printed" with scenarios {
   (rows, problem) = each(
     ("Aki,Dai,failed\nDai,Beni,made\nChie,Dai,wanted\n", "Dai needs 3 flowers, but has 2"),
@@ -121,6 +141,24 @@ test "a mistake in the record is reported as such, and no list is printed" with 
   )
   expect run_on(greenhouse, "--crosses 4 --overall-limit 0.9", record_header + rows)
     == refusal("in the record, {problem}")
+}
+
+test "a row that can't be read is reported before the record's other mistakes" with scenarios {
+  // Line 2 is wanted but also barred, and two crosses are too many.
+  plants = header + """
+    Aki,,,9,2027-03-01,2027-03-10,2
+    Beni,,,8,2027-03-02,2027-03-10,2
+    Chie,,,7,2027-03-03,2027-03-10,2
+    """
+  record = record_header + """
+    Aki,Beni,wanted
+    Beni,Aki,barred
+    Aki,Chie,made
+    Beni,Chie,done
+    """
+  expect run_on(plants, "--crosses 1", record) == refusal(
+    "in the record, line 5: status should be made, failed, wanted or barred, not \"done\""
+  )
 }
 
 test "a record that can't be read is refused" with scenarios {
