@@ -2,7 +2,8 @@
 // something up first, so this also makes exchanges that lose a little, less often as it cools.
 import random
 import ./draft { Draft, Exchange, partner_exchanges }
-import ./season { Cross, Season }
+import ./plants { Cross }
+import ./season { Season }
 
 // Temperatures and prices are in units of the gap between the best and worst cross, so that the
 // scale of the scores doesn't matter.

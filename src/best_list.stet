@@ -4,8 +4,9 @@ part proofs/best_list
 import ./draft { Draft, ancestry_with_one_more, totals_ignore_order }
 import ./measures { is_too_related, total_ancestry, total_merit }
 import ./plan { Plan, keeps_rules }
+import ./plants { Cross }
 import ./record { Status, has_entry }
-import ./season { Cross, Season, may_be_listed, record_fits }
+import ./season { Season, may_be_listed, record_fits }
 
 // No list that has the made and wanted crosses, and keeps the rules, ranks before this one.
 pub spec fn is_best(season: Season, crosses: [Cross]) -> Bool {

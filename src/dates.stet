@@ -1,6 +1,6 @@
 // Catches a date with the wrong year, such as one that's left over from last year's sheet.
 import time { Date }
-import ./season { Plant }
+import ./plants { Plant }
 
 // `source` is a plant's name, or --today.
 pub data GivenDate { date: Date, source: Text }

@@ -1,5 +1,5 @@
 import ./fixtures { day_in_march, plant }
-import ./season { Days }
+import ./plants { Days }
 
 // These are close to a year apart, and often the same.
 fn drawn_date(number: u8) -> Date {

@@ -3,7 +3,8 @@ part proofs/draft
 
 import ./measures { is_too_related, related, score_of, total_ancestry, total_kin, total_merit }
 import ./plan { Plan }
-import ./season { Cross, Season }
+import ./plants { Cross }
+import ./season { Season }
 
 // Each is in millionths. `ancestry` adds up the relatedness of every two parents in the list, and
 // `within_pairs` that of just the two in each cross.

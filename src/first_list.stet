@@ -1,7 +1,8 @@
 // Makes the list that the search starts from, which is as near to full as the rules allow.
 import graph
 import ./plan { Plan }
-import ./season { Cross, Season, record_fits }
+import ./plants { Cross }
+import ./season { Season, record_fits }
 
 // `possible` is the season's possible crosses, best first.
 pub fn first_list(season: Season, possible: [Cross]) -> Plan {

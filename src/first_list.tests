@@ -1,7 +1,7 @@
 import random
 import time { Date }
 import ./fixtures { Sketch, every_list, march, mid_season, plant, season_of, season_with_min_days }
-import ./season { Days, Plant, Relatedness, Score }
+import ./plants { Days, Plant, Relatedness, Score }
 
 fn first_crosses(season: Season) -> List<Cross> {
   first_list(season, season.possible_crosses()).crosses

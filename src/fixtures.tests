@@ -1,8 +1,9 @@
 // Seasons for the tests of several modules.
 import random
 import time { Date }
+import ./plants { Cross, Days, Plant, Relatedness, Score }
 import ./record { Entry, Record, Status }
-import ./season { Cross, Days, Limits, Plant, Relatedness, Score, Season }
+import ./season { Limits, Season }
 
 pub fn day_in_march(day: Int) -> Date { Date.of(2027, 3, day) else panic("not a day in March") }
 

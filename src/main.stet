@@ -8,11 +8,12 @@ import ./measures { is_too_related }
 import ./old_module
 import ./plan { Plan }
 import ./plant_file
+import ./plants { Plant, Relatedness }
 import ./record { Record }
 import ./record_file { BadRecord }
 import ./report
 import ./search
-import ./season { CrossCount, Limits, Plant, Relatedness, Season, record_fits }
+import ./season { CrossCount, Limits, Season, record_fits }
 import ./sheet
 
 // No number of days is too large to ask for.

@@ -1,5 +1,6 @@
 // The figures that describe a list of crosses. They're worked out from the list alone.
-import ./season { Cross, Relatedness, Score, Season }
+import ./plants { Cross, Relatedness, Score }
+import ./season { Season }
 
 pub data Measures {
   // The mean, over the crosses, of the parents' mean score.

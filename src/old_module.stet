@@ -1,6 +1,7 @@
 // The way to the old Python module, python/oldcross.py. old_module.py answers the port.
 import ./plant_file { Lineage }
-import ./season { Cross, Relatedness, Season, is_symmetric }
+import ./plants { Cross, Relatedness }
+import ./season { Season, is_symmetric }
 
 // Each of these plants is a parent of the next, and the last is the first again.
 pub data AncestryLoop { names: List<Text> }

@@ -1,6 +1,6 @@
 // These tests call the real Python module, unless they set its answer.
 import ./fixtures { cross, march, plant, season_of }
-import ./season { Score }
+import ./plants { Score }
 
 fn lineage(name: Str, mother: Str? = none, father: Str? = none) -> Lineage {
   Lineage { name, mother, father }

@@ -1,6 +1,7 @@
 // A crossing list that can't break the breeders' rules, whatever the search does with it.
+import ./plants { Cross }
 import ./record { Entry, flowers_needed }
-import ./season { Cross, Season, can_still_be_made, is_made, is_sound, may_be_listed, record_fits }
+import ./season { Season, can_still_be_made, is_made, is_sound, may_be_listed, record_fits }
 
 pub type Plan {
   pub readonly season: read Season,

@@ -1,7 +1,7 @@
 import time { Date }
 import ./fixtures { cross, day_in_march, march, plant, record_of, season_of }
+import ./plants { Days }
 import ./record { Status }
-import ./season { Days }
 
 test "one shared day of flowering is enough, and none isn't" {
   season = season_of(

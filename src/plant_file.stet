@@ -1,7 +1,7 @@
 // Reads the breeders' CSV file, which has a row for each candidate and each ancestor.
 import time { Date }
 import unicode
-import ./season { Days, Plant, Score }
+import ./plants { Days, Plant, Score }
 import ./sheet { Cells, Mistake, cell, mistake }
 
 // One plant's place in the family tree. A parent is none if it's unknown.

@@ -1,5 +1,5 @@
 // The breeders' record of the season so far, and what it settles about the list.
-import ./season { Cross }
+import ./plants { Cross }
 
 pub table Status | spends_flowers: Bool {
   made           | true

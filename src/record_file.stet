@@ -1,7 +1,8 @@
 // Reads the breeders' CSV record of crosses, and checks it against the season.
 import ./plant_file { plant_key }
+import ./plants { Cross, Plant }
 import ./record { Entry, Record, Status }
-import ./season { Cross, Plant, Season, may_be_listed, record_fits }
+import ./season { Season, may_be_listed, record_fits }
 import ./sheet { Cells, cell, mistake }
 
 const columns: List<Text> = ["mother", "father", "status"]

@@ -3,8 +3,9 @@ import time { Date }
 import unicode
 import ./measures { Measures, is_too_related, measure, quality_of }
 import ./plan { Plan, keeps_rules, rules_ignore_order }
+import ./plants { Cross, Days, Relatedness, Score }
 import ./record { has_entry }
-import ./season { Cross, Days, Relatedness, Score, Season, is_made, is_sound, may_be_listed }
+import ./season { Season, is_made, is_sound, may_be_listed }
 
 type Thousandths = Decimal(3)
 type TenThousandths = Decimal(4)

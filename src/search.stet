@@ -6,7 +6,8 @@ import ./best_list { best_list, better, is_best }
 import ./draft { Draft, Exchange, is_well_formed, partner_exchanges }
 import ./first_list { first_list }
 import ./plan { Plan }
-import ./season { Cross, Season, record_fits }
+import ./plants { Cross }
+import ./season { Season, record_fits }
 
 const annealing_steps = 2_000_000
 
