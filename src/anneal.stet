@@ -3,7 +3,6 @@
 import random
 import ./draft { Draft, Exchange, partner_exchanges }
 import ./plants { Cross }
-import ./season { Season }
 
 // Temperatures and prices are in units of the gap between the best and worst cross, so that the
 // scale of the scores doesn't matter.

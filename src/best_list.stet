@@ -5,8 +5,10 @@ import ./draft { Draft, ancestry_with_one_more, totals_ignore_order }
 import ./measures { is_too_related, total_ancestry, total_merit }
 import ./plan { Plan, keeps_rules }
 import ./plants { Cross }
+import ./possible { is_possible, possible_crosses }
 import ./record { Status, has_entry }
-import ./season { Season, may_be_listed, record_fits }
+import ./rules { may_be_listed, record_fits }
+import ./season { Season }
 
 // No list that has the made and wanted crosses, and keeps the rules, ranks before this one.
 pub spec fn is_best(season: Season, crosses: [Cross]) -> Bool {
@@ -34,7 +36,7 @@ pub fn best_list(season: Season) -> Draft {
   claim identical(result.plan.season, season)
   claim is_best(season, result.plan.crosses)
 
-  possible = season.possible_crosses()
+  possible = possible_crosses(season)
   proof only_possible_crosses_fit(season, possible)
   best_extension(Plan(season), possible)
 }

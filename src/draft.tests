@@ -1,12 +1,13 @@
 import ./fixtures { Sketch }
 import ./measures { measure }
+import ./possible { possible_crosses }
 
 test "the running totals agree with the list after any exchanges" (
   sketch: Sketch,
   steps: List<(u8, u8, Bool)>,
 ) {
   season = sketch.season()
-  possible = season.possible_crosses()
+  possible = possible_crosses(season)
   var plan = Plan(season)
   for cross in possible { _ = plan.add(cross) }
   size = plan.crosses.size
@@ -35,7 +36,7 @@ test "an exchange is worse than its best case by just the new pair's own related
   sketch: Sketch,
 ) {
   season = sketch.season()
-  possible = season.possible_crosses()
+  possible = possible_crosses(season)
   var plan = Plan(season)
   for cross in possible { _ = plan.add(cross) }
 

@@ -2,7 +2,8 @@
 import graph
 import ./plan { Plan }
 import ./plants { Cross }
-import ./season { Season, record_fits }
+import ./rules { record_fits }
+import ./season { Season }
 
 // `possible` is the season's possible crosses, best first.
 pub fn first_list(season: Season, possible: [Cross]) -> Plan {

@@ -2,9 +2,10 @@ import random
 import time { Date }
 import ./fixtures { Sketch, every_list, march, mid_season, plant, season_of, season_with_min_days }
 import ./plants { Days, Plant, Relatedness, Score }
+import ./possible { possible_crosses }
 
 fn first_crosses(season: Season) -> List<Cross> {
-  first_list(season, season.possible_crosses()).crosses
+  first_list(season, possible_crosses(season)).crosses
 }
 
 test "the best cross is given up when that makes room for two" {

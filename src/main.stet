@@ -12,8 +12,9 @@ import ./plants { Plant, Relatedness }
 import ./record { Record }
 import ./record_file { BadRecord }
 import ./report
+import ./rules { record_fits }
 import ./search
-import ./season { CrossCount, Limits, Season, record_fits }
+import ./season { CrossCount, Limits, Season }
 import ./sheet
 
 // No number of days is too large to ask for.

@@ -1,7 +1,8 @@
 // A crossing list that can't break the breeders' rules, whatever the search does with it.
 import ./plants { Cross }
 import ./record { Entry, flowers_needed }
-import ./season { Season, can_still_be_made, is_made, is_sound, may_be_listed, record_fits }
+import ./rules { allows, can_still_be_made, is_made, is_sound, may_be_listed, record_fits }
+import ./season { Season }
 
 pub type Plan {
   pub readonly season: read Season,
@@ -127,7 +128,7 @@ pub fn Plan.add(edit self, cross: Cross) -> Bool {
   fits = not @is_full()
     and @has_spare_flower(cross.mother)
     and @has_spare_flower(cross.father)
-    and @season.allows(cross)
+    and allows(@season, cross)
     and not @crosses.any(other => other.is_same_pair(cross))
   if not fits { return false }
 

@@ -2,7 +2,8 @@
 import ./plant_file { plant_key }
 import ./plants { Cross, Plant }
 import ./record { Entry, Record, Status }
-import ./season { Season, may_be_listed, record_fits }
+import ./rules { may_be_listed, record_fits }
+import ./season { Season }
 import ./sheet { Cells, cell, mistake }
 
 const columns: List<Text> = ["mother", "father", "status"]

@@ -5,7 +5,8 @@ import ./measures { Measures, is_too_related, measure, quality_of }
 import ./plan { Plan, keeps_rules, rules_ignore_order }
 import ./plants { Cross, Days, Relatedness, Score }
 import ./record { has_entry }
-import ./season { Season, is_made, is_sound, may_be_listed }
+import ./rules { is_made, is_sound, may_be_listed }
+import ./season { Season }
 
 type Thousandths = Decimal(3)
 type TenThousandths = Decimal(4)

@@ -7,7 +7,9 @@ import ./draft { Draft, Exchange, is_well_formed, partner_exchanges }
 import ./first_list { first_list }
 import ./plan { Plan }
 import ./plants { Cross }
-import ./season { Season, record_fits }
+import ./possible { possible_crosses }
+import ./rules { record_fits }
+import ./season { Season }
 
 const annealing_steps = 2_000_000
 
@@ -33,7 +35,7 @@ fn search_by_exchanges(season: Season, steps: Size) -> Draft {
   claim identical(result.plan.season, season)
 
   var rng = random.new(1)  // A fixed seed, so that the same input gives the same list.
-  possible = season.possible_crosses()
+  possible = possible_crosses(season)
   start = Draft(first_list(season, possible))
   var draft = anneal(start, possible, steps, edit rng)
   polish(edit draft, possible)

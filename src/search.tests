@@ -102,7 +102,7 @@ fn drawn_season(size: Size, crosses: Size, edit rng: random.Rng) -> Season {
 
 // Returns each list that has one cross replaced, or the parents of two crosses paired another way.
 fn lists_one_exchange_from(season: Season, crosses: [Cross]) -> List<List<Cross>> {
-  possible = season.possible_crosses()
+  possible = possible_crosses(season)
   var lists = List<List<Cross>>()
   for at, a in crosses {
     others = crosses.filter(other => other != a)
