@@ -5,9 +5,9 @@ import ./draft { Draft, ancestry_with_one_more, totals_ignore_order }
 import ./measures { is_too_related, total_ancestry, total_merit }
 import ./plan { Plan, keeps_rules }
 import ./plants { Cross }
-import ./possible { is_possible, possible_crosses }
+import ./possible { possible_crosses }
 import ./record { Status, has_entry }
-import ./rules { may_be_listed, record_fits }
+import ./rules { may_be_chosen, may_be_listed, record_fits }
 import ./season { Season }
 
 // No list that has the made and wanted crosses, and keeps the rules, ranks before this one.

@@ -1,7 +1,9 @@
 // A crossing list that can't break the breeders' rules, whatever the search does with it.
 import ./plants { Cross }
 import ./record { Entry, flowers_needed }
-import ./rules { allows, can_still_be_made, is_made, is_sound, may_be_listed, record_fits }
+import ./rules {
+  is_made, keeps_pair_rules, keeps_planning_rules, may_be_listed, may_be_planned, record_fits,
+}
 import ./season { Season }
 
 pub type Plan {
@@ -10,10 +12,12 @@ pub type Plan {
   flowers_used: List<Int>,
 }
   // Paired plants flower together, and are under the relatedness limit.
-  claim every cross in @crosses { is_sound(@season, cross) }
+  claim every cross in @crosses { keeps_pair_rules(@season, cross) }
   // No cross that's still to be made is barred, or has a parent that has finished flowering. Nor
   // does it have too few days, unless it's wanted.
-  claim every cross in @crosses { is_made(@season, cross) or can_still_be_made(@season, cross) }
+  claim every cross in @crosses {
+    is_made(@season, cross) or keeps_planning_rules(@season, cross)
+  }
   // The made and wanted crosses are always there.
   claim @season.record.fixed.size <= @crosses.size
     and @crosses[..@season.record.fixed.size] == @season.record.fixed
@@ -73,8 +77,8 @@ proof fn each_cross_fits(season: Season, crosses: [Cross], at: Int) {
 
   spec cross = crosses[at]
   claim if keeps_rules(season, crosses) and not is_made(season, cross) {
-    is_sound(season, cross)
-      and can_still_be_made(season, cross)
+    keeps_pair_rules(season, cross)
+      and keeps_planning_rules(season, cross)
       and has_flower_left(season, crosses[..at], cross.mother)
       and has_flower_left(season, crosses[..at], cross.father)
       and every other in crosses[..at] { are_distinct(cross, other) }
@@ -116,8 +120,8 @@ pub fn Plan.add(edit self, cross: Cross) -> Bool {
 
   // A cross is refused only for a reason that the breeders gave.
   claim result
-    == (is_sound(@season, cross)
-      and can_still_be_made(@season, cross)
+    == (keeps_pair_rules(@season, cross)
+      and keeps_planning_rules(@season, cross)
       and old @crosses.size < @season.limits.crosses
       and has_flower_left(@season, old @crosses, cross.mother)
       and has_flower_left(@season, old @crosses, cross.father)
@@ -128,7 +132,7 @@ pub fn Plan.add(edit self, cross: Cross) -> Bool {
   fits = not @is_full()
     and @has_spare_flower(cross.mother)
     and @has_spare_flower(cross.father)
-    and allows(@season, cross)
+    and may_be_planned(@season, cross)
     and not @crosses.any(other => other.is_same_pair(cross))
   if not fits { return false }
 

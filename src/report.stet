@@ -5,7 +5,7 @@ import ./measures { Measures, is_too_related, measure, quality_of }
 import ./plan { Plan, keeps_rules, rules_ignore_order }
 import ./plants { Cross, Days, Relatedness, Score }
 import ./record { has_entry }
-import ./rules { is_made, is_sound, may_be_listed }
+import ./rules { is_made, keeps_pair_rules, may_be_listed }
 import ./season { Season }
 
 type Thousandths = Decimal(3)
@@ -59,7 +59,7 @@ fn in_date_order(plan: Plan) -> List<Cross> {
   claim every at in 1..result.size { may_precede(plan.season, result[at - 1], result[at]) }
 
   sorted = plan.crosses.sorted_by(cross => sort_key(plan.season, cross))
-  prove every cross in sorted { is_sound(plan.season, cross) }
+  prove every cross in sorted { keeps_pair_rules(plan.season, cross) }
   sorted
 }
 
@@ -70,7 +70,7 @@ fn sort_key(season: Season, cross: Cross) -> (Bool, Date, Size, Size) {
 }
 
 spec fn may_precede(season: Season, a: Cross, b: Cross) -> Bool {
-  require is_sound(season, a), is_sound(season, b)
+  require keeps_pair_rules(season, a), keeps_pair_rules(season, b)
 
   if is_made(season, a) == is_made(season, b) {
     first_day(season, a) <= first_day(season, b)
@@ -110,7 +110,7 @@ spec fn shows(row: [Text], number: Int, season: Season, cross: Cross, with_statu
 
 // The days that --min-days asks for are those that a new cross's row shows, from From to To.
 pub proof fn min_days_counts_the_printed_days(season: Season, cross: Cross) {
-  require is_sound(season, cross), status_word(season, cross) == "new"
+  require keeps_pair_rules(season, cross), status_word(season, cross) == "new"
 
   spec to =
     earlier(season.plants[cross.mother].flowering.last, season.plants[cross.father].flowering.last)

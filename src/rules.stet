@@ -1,11 +1,18 @@
 // The rules for one cross. plan.stet has those for a whole list.
+//
+// Every cross has to keep the pair rules, and one that isn't made yet has to keep the planning
+// rules too. Three questions are built on those, and each is stricter than the one before:
+// - may_be_listed: can it be in the list, whatever its status?
+// - may_be_planned: can it be there as a cross that's still to be made?
+// - may_be_chosen: can the program pick it, as a new cross?
+// Only may_be_planned runs. The others are for claims.
 import time { Date }
 import ./plants { Cross, Plant }
 import ./record { flowers_needed, has_entry }
 import ./season { DayCount, Limits, Season }
 
-// The rules for one cross, in the spec's words. Only claims use this.
-pub spec fn is_sound(season: Season, cross: Cross) -> Bool {
+// The parents are two different plants, which flower together and are under the pair limit.
+pub spec fn keeps_pair_rules(season: Season, cross: Cross) -> Bool {
   cross.mother < season.plants.size
     and cross.father < season.plants.size
     and cross.mother != cross.father
@@ -19,8 +26,9 @@ pub spec fn is_made(season: Season, cross: Cross) -> Bool {
   has_entry(season.record.entries, cross, :made)
 }
 
-// The further rules for a cross that's still to be made.
-pub spec fn can_still_be_made(season: Season, cross: Cross) -> Bool {
+// The cross's days haven't passed, it isn't barred, and it has --min-days of them unless it's
+// wanted.
+pub spec fn keeps_planning_rules(season: Season, cross: Cross) -> Bool {
   mother = season.plants.get(cross.mother) else return false
   father = season.plants.get(cross.father) else return false
   has_passed =
@@ -40,7 +48,35 @@ spec fn days_left(season: Season, mother: Plant, father: Plant) -> Int {
 }
 
 pub spec fn may_be_listed(season: Season, cross: Cross) -> Bool {
-  is_sound(season, cross) and (is_made(season, cross) or can_still_be_made(season, cross))
+  keeps_pair_rules(season, cross)
+    and (is_made(season, cross) or keeps_planning_rules(season, cross))
+}
+
+pub fn may_be_planned(season: Season, cross: Cross) -> Bool {
+  require cross.mother < season.plants.size and cross.father < season.plants.size
+  claim result == (keeps_pair_rules(season, cross) and keeps_planning_rules(season, cross))
+
+  cross.mother != cross.father
+    and season.relatedness_of(cross) < season.limits.pair
+    and season.days_left_for(cross) is some(days)
+    // Counting days would slow the search, and one is always there.
+    and (season.limits.min_days == 1
+      or days.count() >= season.limits.min_days
+      or season.record.says(cross, :wanted))
+    and not season.record.says(cross, :barred)
+}
+
+// The cross may be planned, isn't made or wanted, and the record leaves each parent a flower for
+// it.
+pub spec fn may_be_chosen(season: Season, cross: Cross) -> Bool {
+  keeps_pair_rules(season, cross)
+    and keeps_planning_rules(season, cross)
+    and not has_entry(season.record.entries, cross, :made)
+    and not has_entry(season.record.entries, cross, :wanted)
+    and flowers_needed(season.record.entries, season.record.fixed, cross.mother)
+      < season.plants[cross.mother].flowers
+    and flowers_needed(season.record.entries, season.record.fixed, cross.father)
+      < season.plants[cross.father].flowers
 }
 
 // The made and wanted crosses keep the rules by themselves, so a list can be built around them.
@@ -61,22 +97,10 @@ pub proof fn record_ignores_min_days(season: Season, min_days: DayCount) {
 
 // The default rules out no pair that's in flower together on a day that hasn't passed.
 pub proof fn one_day_is_enough_by_default(season: Season, cross: Cross, day: Date) {
-  require season.limits.min_days == 1, is_sound(season, cross), day >= (season.today else day)
+  require season.limits.min_days == 1,
+    keeps_pair_rules(season, cross),
+    day >= (season.today else day)
   require season.plants[cross.mother].flowering.has(day)
   require season.plants[cross.father].flowering.has(day)
-  claim allows(season, cross) == not has_entry(season.record.entries, cross, :barred)
-}
-
-pub fn allows(season: Season, cross: Cross) -> Bool {
-  require cross.mother < season.plants.size and cross.father < season.plants.size
-  claim result == (is_sound(season, cross) and can_still_be_made(season, cross))
-
-  cross.mother != cross.father
-    and season.relatedness_of(cross) < season.limits.pair
-    and season.days_left_for(cross) is some(days)
-    // Counting days would slow the search, and one is always there.
-    and (season.limits.min_days == 1
-      or days.count() >= season.limits.min_days
-      or season.record.says(cross, :wanted))
-    and not season.record.says(cross, :barred)
+  claim may_be_planned(season, cross) == not has_entry(season.record.entries, cross, :barred)
 }

@@ -3,7 +3,7 @@ part of best_list
 
 proof fn only_possible_crosses_fit(season: Season, possible: [Cross]) {
   require every cross: Cross {
-    if is_possible(season, cross) {
+    if may_be_chosen(season, cross) {
       any listed in possible { listed.is_same_pair(cross) }
     }
   }
@@ -11,7 +11,7 @@ proof fn only_possible_crosses_fit(season: Season, possible: [Cross]) {
   claim every others: List<Cross> {
     if keeps_rules(season, season.record.fixed + others) { are_among(others, possible) }
   } by {
-    prove every at in 0..others.size { is_possible(season, others[at]) } by {
+    prove every at in 0..others.size { may_be_chosen(season, others[at]) } by {
       new_cross_is_possible(season, others, at)
     }
   }
@@ -19,7 +19,7 @@ proof fn only_possible_crosses_fit(season: Season, possible: [Cross]) {
 
 proof fn new_cross_is_possible(season: Season, others: [Cross], at: Int) {
   require keeps_rules(season, season.record.fixed + others), 0 <= at < others.size
-  claim is_possible(season, others[at])
+  claim may_be_chosen(season, others[at])
 
   spec fixed = season.record.fixed
   spec cross = others[at]
