@@ -7,9 +7,13 @@ import ./sheet { Cells, Mistake, cell, mistake }
 // One plant's place in the family tree. A parent is none if it's unknown.
 pub data Lineage { name: Text, mother: Text?, father: Text? }
 
-// The candidates are in order of score, best first, and then of name. Each parent in the family
-// tree is spelled as it is in its own row.
-pub data PlantFile { candidates: List<Plant>, family_tree: List<Lineage> }
+pub data PlantFile {
+  // The highest score first, and then by name. Season.cross, report.sort_key and the search all
+  // break ties by position, so this is what keeps the order of the file's rows from mattering.
+  candidates: List<Plant>,
+  // Each parent is spelled as it is in its own row.
+  family_tree: List<Lineage>,
+}
 
 const columns: List<Text> = [
   "name", "mother", "father", "score", "first_flower", "last_flower", "flowers",

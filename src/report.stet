@@ -63,6 +63,7 @@ fn in_date_order(plan: Plan) -> List<Cross> {
   sorted
 }
 
+// Ties go by the parents' positions, which are in order of score and then of name.
 fn sort_key(season: Season, cross: Cross) -> (Bool, Date, Size, Size) {
   claim result.0 != is_made(season, cross) and result.1 == first_day(season, cross)
 

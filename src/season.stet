@@ -16,6 +16,8 @@ pub data Limits {
 }
 
 pub data Season {
+  // The highest score first, and then by name, as plant_file.parse sorts them. Ties are broken by
+  // position, so any other order would change the list.
   plants: List<Plant>,
   // A row and a column for each plant.
   relatedness: List<List<Relatedness>>,
@@ -31,7 +33,8 @@ pub fn is_symmetric(rows: [List<Relatedness>], size: Int) -> Bool {
   }
 }
 
-// The plant that starts flowering later is the mother, so that the father's pollen is ready.
+// The plant that starts flowering later is the mother, so that the father's pollen is ready. If
+// they start together, it's the one that's first in `plants`, which goes by score and then by name.
 pub fn Season.cross(self, a: Size, b: Size) -> Cross {
   is_a_mother = (@plants[a].flowering.first, b) > (@plants[b].flowering.first, a)
   if is_a_mother { Cross { mother: a, father: b } } else { Cross { mother: b, father: a } }
