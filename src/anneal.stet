@@ -41,7 +41,7 @@ pub fn anneal(take start: Draft, possible: [Cross], steps: Size, edit rng: rando
 
     // A high price would freeze the search, so the temperature rises with it.
     if loss > 0.0 and not rng.chance((-loss / (temperature * (1.0 + price))).exp()) { continue }
-    if draft.make(exchange) and draft.prefers(draft.totals, best.totals) { best = draft }
+    if draft.make(exchange) and best.is_beaten_by(draft.totals) { best = draft }
   }
 
   best

@@ -67,9 +67,9 @@ pub fn better(take first: Draft, take second: Draft) -> Draft {
   claim rank(result.plan.season, result.plan.crosses)
     <= rank(result.plan.season, old second.plan.crosses)
 
-  proof prefers_follows_rank(first, second)
+  proof beating_follows_rank(first, second)
   more_crosses = second.plan.crosses.size - first.plan.crosses.size
-  if more_crosses > 0 or more_crosses == 0 and first.prefers(second.totals, first.totals) {
+  if more_crosses > 0 or more_crosses == 0 and first.is_beaten_by(second.totals) {
     second
   } else {
     first

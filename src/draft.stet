@@ -99,17 +99,18 @@ pub fn Draft.excess(self, totals: Totals) -> i128 {
   max(totals.ancestry - @allowance, 0)
 }
 
-// Getting under the overall limit comes first, then quality, and then less shared ancestry.
-pub fn Draft.prefers(self, a: Totals, b: Totals) -> Bool {
-  (@excess(a), -a.merit, a.ancestry, a.within_pairs)
-    < (@excess(b), -b.merit, b.ancestry, b.within_pairs)
+// Whether a list of the same length with the other totals would be better than this one. Getting
+// under the overall limit comes first, then quality, and then less shared ancestry.
+pub fn Draft.is_beaten_by(self, other: Totals) -> Bool {
+  (@excess(other), -other.merit, other.ancestry, other.within_pairs)
+    < (@excess(@totals), -@totals.merit, @totals.ancestry, @totals.within_pairs)
 }
 
 // What each stage of the search leaves: a list for the same season, as long and at least as good.
 pub spec fn Draft.is_no_worse_than(self, earlier: Draft) -> Bool {
   identical(@plan.season, earlier.plan.season)
     and @plan.crosses.size == earlier.plan.crosses.size
-    and not earlier.prefers(earlier.totals, @totals)
+    and not @is_beaten_by(earlier.totals)
 }
 
 pub fn Draft.totals_after(self, exchange: Exchange) -> Totals {

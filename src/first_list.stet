@@ -28,9 +28,9 @@ fn plan_from(season: Season, crosses: [Cross]) -> Plan {
 // Returns as many of the possible crosses as there are flowers for, in the same order.
 //
 // It's a maximum matching, in a graph with a node for each flower and two for each cross. A cross's
-// two ends are joined to each other, and each to one parent's flowers. A cross that's made matches
-// both ends to flowers, which counts twice. Any other counts once, since its ends can match each
-// other. So the largest matching makes the most crosses.
+// two ends are joined to each other, and each to one parent's flowers. A cross that's picked
+// matches both ends to flowers, which counts twice. Any other counts once, since its ends can match
+// each other. So the largest matching picks the most crosses.
 fn longest_list(season: Season, possible: [Cross]) -> List<Cross> {
   var edges = List<(Int, Int)>(), ends_by_plant = List.filled(season.plants.size, List<Int>())
   for at, cross in possible {
@@ -51,10 +51,10 @@ fn longest_list(season: Season, possible: [Cross]) -> List<Cross> {
 
   network = graph.Network.undirected(nodes, edges) else panic("a season's graph is far smaller")
   has_flower = network.maximum_matching().map(mate => mate is some(node) and node >= first_flower)
-  var made = List<Cross>()
+  var picked = List<Cross>()
   for at, cross in possible {
-    if has_flower[2 * at] and has_flower[2 * at + 1] { made.push(cross) }
+    if has_flower[2 * at] and has_flower[2 * at + 1] { picked.push(cross) }
   }
 
-  made
+  picked
 }

@@ -73,8 +73,8 @@ fn improve_cross(edit draft: Draft, cross: Cross, partners: [List<u32>]) {
 
       // The later partners have no more merit. One that adds less ancestry than this plant may
       // still do, but that pair is found from the partner's side.
-      if not draft.prefers(vacancy.best_case(merit, plant, plant), draft.totals) { break }
-      if not draft.prefers(vacancy.best_case(merit, plant, partner), draft.totals) { continue }
+      if not draft.is_beaten_by(vacancy.best_case(merit, plant, plant)) { break }
+      if not draft.is_beaten_by(vacancy.best_case(merit, plant, partner)) { continue }
       if not has_flower_for(draft.plan, current, partner) { continue }
 
       fresh = draft.plan.season.cross(plant, partner)
@@ -110,5 +110,5 @@ fn make_if_better(edit draft: Draft, exchange: Exchange) -> Bool {
   proved require is_well_formed(exchange)
   claim draft.is_no_worse_than(old draft)
 
-  draft.prefers(draft.totals_after(exchange), draft.totals) and draft.make(exchange)
+  draft.is_beaten_by(draft.totals_after(exchange)) and draft.make(exchange)
 }

@@ -96,12 +96,12 @@ proof fn either_way(season: Season, best: [Cross], start: [Cross], options: [Cro
   }
 }
 
-proof fn prefers_follows_rank(a: Draft, b: Draft) {
+proof fn beating_follows_rank(a: Draft, b: Draft) {
   require identical(a.plan.season, b.plan.season)
 
   spec season = a.plan.season
   claim if a.plan.crosses.size == b.plan.crosses.size {
-    if a.prefers(b.totals, a.totals) {
+    if a.is_beaten_by(b.totals) {
       rank(season, b.plan.crosses) <= rank(season, a.plan.crosses)
     } else {
       rank(season, a.plan.crosses) <= rank(season, b.plan.crosses)
