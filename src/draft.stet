@@ -146,41 +146,6 @@ pub fn Draft.totals_after(self, exchange: Exchange) -> Totals {
   after
 }
 
-// A list with one cross taken out, for quickly ruling out others in its place.
-pub type Vacancy {
-  // The totals of the crosses that stay.
-  totals: Totals,
-  // The ancestry that each plant would add as one of the new parents.
-  added: List<Int>,
-}
-
-pub fn Draft.vacancy(self, gone: Cross) -> Vacancy {
-  season = @plan.season
-  var kin = copy @kin
-  add_kin(edit kin, season, gone, -1)
-  Vacancy {
-    totals: Totals {
-      merit: @totals.merit - season.merit(gone),
-      ancestry: @totals.ancestry - 2 * @kin_of(gone) + between(season, gone, gone),
-      within_pairs: @totals.within_pairs - season.relatedness_of(gone).units,
-    },
-    added: List.filled_by(
-      kin.size,
-      plant => 2 * kin[plant] + season.relatedness[plant][plant].units,
-    ),
-  }
-}
-
-// The best totals that a cross of this merit could give, if its parents add as much ancestry as a
-// and b do. It gives exactly these if they're unrelated.
-pub fn Vacancy.best_case(self, merit: i128, a: Size, b: Size) -> Totals {
-  Totals {
-    ..@totals,
-    merit: @totals.merit + merit,
-    ancestry: @totals.ancestry + @added[a] + @added[b],
-  }
-}
-
 // Returns false if the plan's rules refuse the exchange.
 pub fn Draft.make(edit self, exchange: Exchange) -> Bool {
   proved require is_well_formed(exchange)
@@ -225,7 +190,15 @@ pub fn partner_exchanges(season: Season, a: Cross, b: Cross) -> [Exchange; 2] {
   ]
 }
 
-fn Draft.kin_of(self, cross: Cross) -> Int { @kin[cross.mother] + @kin[cross.father] }
+// The total relatedness of a cross's parents to those in the list.
+pub fn Draft.kin_of(self, cross: Cross) -> Int { @kin[cross.mother] + @kin[cross.father] }
+
+// Returns each plant's total relatedness to the parents of the list's other crosses.
+pub fn Draft.kin_without(self, gone: Cross) -> List<Int> {
+  var kin = copy @kin
+  add_kin(edit kin, @plan.season, gone, -1)
+  kin
+}
 
 fn add_kin(edit kin: [Int], season: Season, cross: Cross, times: Int) {
   proved require kin.size == season.plants.size

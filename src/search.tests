@@ -2,7 +2,7 @@ import ./fixtures {
   PlantSketch, Sketch, day_in_march, every_list, march, mid_season, plant, random_sketch, season_of,
   season_with_min_days, with_random_row,
 }
-import ./plants { Relatedness, Score }
+import ./plants { Cross, Relatedness, Score }
 import ./record_file
 
 // Orders lists from best to worst, in the slow and obvious way.
