@@ -101,7 +101,7 @@ fn read_season(options: Options) -> Season {
 
 fn read_record(option: cli.File?, candidates: [Plant]) -> Record {
   file = option else return Record([])
-  text = io.read_text(file.path()) catch e { fail BadRecord { problem: e.unquoted() } }
+  text = io.read_text(file.path()) catch e { fail BadRecord.unreadable(e) }
   record_file.parse(text, candidates)
 }
 
@@ -170,14 +170,12 @@ fn main() -> u8 {
 
   options = cli.read<Options>("crosses", reject_repeats: true) catch e { return cli.report(e) }
   exit = run(options) catch e {
+    // Each failure words itself, so only its exit code is chosen here.
     match e {
       io.Error(error) => complain(:bad_input, error.unquoted())
-      sheet.Mistake(mistake) => complain(:bad_input, "{mistake}")
-      dates.YearApart(apart) => complain(:bad_input, "{apart}")
-      BadRecord(bad) => complain(:bad_input, "in the record, {bad.problem}")
-      old_module.AncestryLoop(found) =>
-        complain(:bad_input, "a plant is its own ancestor: {found.names.join(" > ")}")
-      old_module.BadAnswer(_) => complain(:broke, "the Python module gave an impossible answer")
+      sheet.Mistake(_) | dates.YearApart(_) | old_module.AncestryLoop(_) | BadRecord(_) =>
+        complain(:bad_input, "{e}")
+      old_module.BadAnswer(_) => complain(:broke, "{e}")
     }
   }
 

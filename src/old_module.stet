@@ -6,7 +6,15 @@ import ./season { Season, is_symmetric }
 // Each of these plants is a parent of the next, and the last is the first again.
 pub data AncestryLoop { names: List<Text> }
 
+AncestryLoop is Shown {
+  fn text(self) -> Text { "a plant is its own ancestor: {@names.join(" > ")}" }
+}
+
 pub data BadAnswer {}
+
+BadAnswer is Shown {
+  fn text(self) -> Text { "the Python module gave an impossible answer" }
+}
 
 pub port OldModule {
   // A row for each of the named plants, in millionths. The values are rounded down, so one is

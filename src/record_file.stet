@@ -1,21 +1,41 @@
 // Reads the breeders' CSV record of crosses, and checks it against the season.
+import io
 import ./plant_file { plant_key }
 import ./plants { Cross, Plant }
 import ./record { Entry, Record, Status }
 import ./rules { may_be_listed, record_fits }
-import ./season { Season }
-import ./sheet { Cells, cell, mistake }
+import ./season { CrossCount, Season }
+import ./sheet { Cells, Mistake, cell, mistake }
 
 const columns: List<Text> = ["mother", "father", "status"]
 
-pub data BadRecord { problem: Text }
+pub type BadRecord =
+  | unreadable(io.Error)
+  | bad_line(Mistake)
+  | too_few_flowers(plant: Plant, needed: Int)
+  | too_many_crosses(made_or_wanted: Size, limit: CrossCount)
+
+BadRecord is Shown {
+  fn text(self) -> Text {
+    problem: Text = match self {
+      :unreadable(error) => error.unquoted()
+      :bad_line(found) => "{found}"
+      :too_few_flowers(plant, needed) =>
+        "{plant.name} needs {needed.with_noun("flower", "flowers")}, but has {plant.flowers}"
+      :too_many_crosses(count, limit) =>
+        "{count} crosses are made or wanted, but --crosses is {limit}"
+    }
+
+    "in the record, {problem}"
+  }
+}
 
 pub fn parse(text: Str, candidates: [Plant]) -> Record {
   var positions = Map<Text, Size>()
   for at, plant in candidates { positions[plant_key(plant.name)] = at }
 
   entries = sheet.read_rows(text, columns, cells => read_entry(cells, positions)) catch e {
-    fail BadRecord { problem: "{e}" }
+    fail BadRecord.bad_line(e)
   }
 
   Record(entries)
@@ -51,23 +71,21 @@ pub fn check(season: Season) {
     if broken_rule(season, entry) is some(problem) {
       mother = season.plants[entry.cross.mother].name
       father = season.plants[entry.cross.father].name
-      fail BadRecord { problem: "line {entry.line}: {mother} and {father} {problem}" }
+      fail BadRecord.bad_line(Mistake {
+        line: entry.line,
+        problem: "{mother} and {father} {problem}",
+      })
     }
   }
 
   taken = season.record.flowers_taken(season.plants.size)
   for at, plant in season.plants {
-    if taken[at] > plant.flowers {
-      needed = taken[at].with_noun("flower", "flowers")
-      fail BadRecord { problem: "{plant.name} needs {needed}, but has {plant.flowers}" }
-    }
+    if taken[at] > plant.flowers { fail BadRecord.too_few_flowers(plant, taken[at]) }
   }
 
   fixed = season.record.fixed.size
   if fixed > season.limits.crosses {
-    fail BadRecord {
-      problem: "{fixed} crosses are made or wanted, but --crosses is {season.limits.crosses}",
-    }
+    fail BadRecord.too_many_crosses(fixed, season.limits.crosses)
   }
 }
 

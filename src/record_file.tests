@@ -7,8 +7,12 @@ const header = "mother,father,status\n"
 
 fn candidates() -> List<Plant> { [plant("Aki", 9), plant("ベニ", 8), plant("Chie 2", 7)] }
 
+fn problem_in(refusal: BadRecord) -> Text {
+  "{refusal}".strip_prefix("in the record, ") else panic("a refusal says which file it's about")
+}
+
 fn complaint(text: Str) -> Text {
-  _ = parse(text, candidates()) catch e { return e.problem }
+  _ = parse(text, candidates()) catch e { return problem_in(e) }
   "accepted"
 }
 
@@ -63,7 +67,7 @@ fn verdict(rows: Str, crosses: Size = 2) -> Text {
   var season = season_of(plants, crosses, [(1, 3, 0.25)])
   season.today = day_in_march(11)
   season.record = parse(header + rows, plants)
-  check(season) catch e { return e.problem }
+  check(season) catch e { return problem_in(e) }
   "accepted"
 }
 
@@ -111,7 +115,7 @@ test "a record is refused exactly when no list could keep to it" (seed: u32) {
   var rng = random.new(seed)
   season = with_random_row(mid_season(edit rng), edit rng)
   if every_list(season).is_empty() {
-    expect check(season) fails BadRecord { .. }
+    expect check(season) fails BadRecord(_)
   } else {
     check(season)
   }
