@@ -1,6 +1,6 @@
 // Reads the breeders' CSV file, which has a row for each candidate and each ancestor.
 import time { Date }
-import unicode
+import ./plant_names { plant_key }
 import ./plants { Days, Plant, Score }
 import ./sheet { Cells, Mistake, cell, mistake }
 
@@ -79,40 +79,6 @@ fn family_tree_of(rows: [Row]) -> List<Lineage> {
     mother: find_parent(spellings, row.lineage.mother, row.line),
     father: find_parent(spellings, row.lineage.father, row.line),
   })
-}
-
-// Names are compared as they look in the list, where the table replaces some characters and others
-// can't be seen. Two plants that looked alike would be read as one plant with the same cross twice.
-// Width doesn't count either. name_key then joins a kana and its voicing mark, so ﾍﾞ is ベ.
-pub fn plant_key(name: Str) -> Text {
-  var visible = ""
-  for c in unicode.format_table([[name]], []).chars {
-    if not unicode.is_default_ignorable(c) { visible.add(in_usual_width(c)) }
-  }
-
-  unicode.name_key(unicode.words(visible).join(" "))
-}
-
-// Returns the character that a visible c is the full-width or half-width form of, or else c. NFKC
-// gives that for most of those forms, but takes the macron and the five runs of Hangul letters a
-// step further. It would also change characters such as ² and ①, which have to stay as they are.
-fn in_usual_width(c: Char) -> Text {
-  match c {
-    '\u{ffe3}' => "\u{af}"
-    '\u{ffa1}'..='\u{ffbe}' => counterpart(c, '\u{ffa1}', '\u{3131}')
-    '\u{ffc2}'..='\u{ffc7}' => counterpart(c, '\u{ffc2}', '\u{314f}')
-    '\u{ffca}'..='\u{ffcf}' => counterpart(c, '\u{ffca}', '\u{3155}')
-    '\u{ffd2}'..='\u{ffd7}' => counterpart(c, '\u{ffd2}', '\u{315b}')
-    '\u{ffda}'..='\u{ffdc}' => counterpart(c, '\u{ffda}', '\u{3161}')
-    '\u{3000}' | '\u{ff01}'..='\u{ffee}' => unicode.nfkc("{c}")
-    else => "{c}"
-  }
-}
-
-// Returns the character that's as far after `other_first` as c is after `first`.
-fn counterpart(c: Char, first: Char, other_first: Char) -> Text {
-  found = Char.of(u32(Int(other_first) + Int(c) - Int(first))) else panic("both runs are letters")
-  "{found}"
 }
 
 // A parent needs a row of its own, since a misspelled one would make siblings look unrelated.

@@ -1,6 +1,6 @@
 // Reads the breeders' CSV record of crosses, and checks it against the season.
 import io
-import ./plant_file { plant_key }
+import ./plant_names { plant_key }
 import ./plants { Cross, Plant }
 import ./record { Entry, Record, Status }
 import ./rules { may_be_listed, record_fits }
