@@ -51,6 +51,7 @@ fn read_season(options: Options) -> Season {
       and result.limits.overall == options.overall_limit
       and result.limits.min_days == min(options.min_days.value(), Int.max_value())
       and result.today == options.today
+      and result.has_record == (options.record is not none)
   }
 
   claim if succeeds {
@@ -93,6 +94,7 @@ fn read_season(options: Options) -> Season {
     },
     today: options.today,
     record: read_record(options.record, file.candidates),
+    has_record: options.record is not none,
   }
 
   record_file.check(season)
@@ -113,7 +115,7 @@ fn run(options: Options) -> Exit {
   season = read_season(options)
   old_list = old_module.old_list(season)
   plan = search.choose(season)
-  io.write_stdout(report.page(plan, old_list, with_status: options.record is not none)) catch e {
+  io.write_stdout(report.page(plan, old_list)) catch e {
     return complain(:broke, "output was lost: {e}")
   }
 
@@ -143,7 +145,8 @@ fn main() -> u8 {
     last search.choose returned plan
       and last old_module.old_list returned old_list
       and last cli.read<Options>(_, _, _, _, _) returned options
-      and printed == report.page(plan, old_list, options.record is not none).bytes
+      and plan.season.has_record == (options.record is not none)
+      and printed == report.page(plan, old_list).bytes
   }
 
   // No list is printed from dates that are a year apart.

@@ -11,42 +11,58 @@ import ./season { Season }
 type Thousandths = Decimal(3)
 type TenThousandths = Decimal(4)
 
-const headings: List<Text> = ["#", "Mother", "Father", "From", "To", "Quality", "Relatedness"]
-const alignments: List<unicode.Align> = [:right, :left, :left, :left, :left, :right, :right, :left]
-
-pub fn page(plan: Plan, old_list: [Cross], with_status: Bool) -> Text {
-  claim result.starts_with(crossing_list(plan, with_status))
-    and result.ends_with(comparison(plan, old_list))
-  claim result.size == crossing_list(plan, with_status).size + 1 + comparison(plan, old_list).size
-
-  "{crossing_list(plan, with_status)}\n{comparison(plan, old_list)}"
+table Column  | heading: Str  | alignment: unicode.Align {
+  number      | "#"           | :right
+  mother      | "Mother"      | :left
+  father      | "Father"      | :left
+  from        | "From"        | :left
+  to          | "To"          | :left
+  quality     | "Quality"     | :right
+  relatedness | "Relatedness" | :right
+  status      | "Status"      | :left
 }
 
-fn crossing_list(plan: Plan, with_status: Bool) -> Text {
+// With no record, every cross would have the same status.
+fn columns_for(season: Season) -> List<Column> {
+  Column.all.filter(column => column != :status or season.has_record)
+}
+
+pub fn page(plan: Plan, old_list: [Cross]) -> Text {
+  claim result.starts_with(crossing_list(plan)) and result.ends_with(comparison(plan, old_list))
+  claim result.size == crossing_list(plan).size + 1 + comparison(plan, old_list).size
+
+  "{crossing_list(plan)}\n{comparison(plan, old_list)}"
+}
+
+fn crossing_list(plan: Plan) -> Text {
   claim if plan.crosses.is_empty() {
     result == "Crossing list\nNo crosses.\n"
   } else {
-    result == "Crossing list\n" + unicode.format_table(crossing_rows(plan, with_status), alignments)
+    result == "Crossing list\n" + unicode.format_table(crossing_rows(plan), alignments(plan.season))
   }
 
   if plan.crosses.is_empty() { return "Crossing list\nNo crosses.\n" }
-  "Crossing list\n" + unicode.format_table(crossing_rows(plan, with_status), alignments)
+  "Crossing list\n" + unicode.format_table(crossing_rows(plan), alignments(plan.season))
 }
 
-fn crossing_rows(plan: Plan, with_status: Bool) -> List<List<Text>> {
+fn alignments(season: Season) -> List<unicode.Align> {
+  columns_for(season).map(column => column.alignment)
+}
+
+fn crossing_rows(plan: Plan) -> List<List<Text>> {
   // Below the headings, there's one row for each cross, and no other.
   claim result.size == 1 + plan.crosses.size
-  claim result[0] == if with_status { headings + ["Status"] } else { headings }
-  claim every at, cross in in_date_order(plan) {
-    shows(result[at + 1], at + 1, plan.season, cross, with_status)
-  }
+  claim result[0] == headings_for(plan.season)
+  claim every at, cross in in_date_order(plan) { shows(result[at + 1], at + 1, plan.season, cross) }
 
   by_date = in_date_order(plan)
-  top = if with_status { headings + ["Status"] } else { headings }
-  [top] + List.filled_by(
-    by_date.size,
-    at => crossing_row(at + 1, plan.season, by_date[at], with_status),
-  )
+  headings = columns_for(plan.season).map(column => Text(column.heading))
+  [headings] + List.filled_by(by_date.size, at => crossing_row(at + 1, plan.season, by_date[at]))
+}
+
+spec fn headings_for(season: Season) -> List<Text> {
+  usual: List<Text> = ["#", "Mother", "Father", "From", "To", "Quality", "Relatedness"]
+  if season.has_record { usual + ["Status"] } else { usual }
 }
 
 // Returns the made crosses and then the others, each in order of their first days.
@@ -80,33 +96,32 @@ spec fn may_precede(season: Season, a: Cross, b: Cross) -> Bool {
   }
 }
 
-fn crossing_row(number: Int, season: Season, cross: Cross, with_status: Bool) -> List<Text> {
-  claim shows(result, number, season, cross, with_status)
+fn crossing_row(number: Int, season: Season, cross: Cross) -> List<Text> {
+  claim shows(result, number, season, cross)
 
   days = days_of(season, cross)
-  var row: List<Text> = [
-    "{number}",
-    season.plants[cross.mother].name,
-    season.plants[cross.father].name,
-    "{days.first}",
-    "{days.last}",
-    quality_text(quality_of(season, cross)),
-    relatedness_text(season.relatedness_of(cross)),
-  ]
-  if with_status { row.push(season.record.standing(cross).name) }
-  row
+  columns_for(season).map(column => match column {
+    :number => "{number}"
+    :mother => season.plants[cross.mother].name
+    :father => season.plants[cross.father].name
+    :from => "{days.first}"
+    :to => "{days.last}"
+    :quality => quality_text(quality_of(season, cross))
+    :relatedness => relatedness_text(season.relatedness_of(cross))
+    :status => Text(season.record.standing(cross).name)
+  })
 }
 
-spec fn shows(row: [Text], number: Int, season: Season, cross: Cross, with_status: Bool) -> Bool {
+spec fn shows(row: [Text], number: Int, season: Season, cross: Cross) -> Bool {
   mother = season.plants.get(cross.mother) else return false
   father = season.plants.get(cross.father) else return false
-  row.size == headings.size + Int(with_status)
+  row.size == headings_for(season).size
     and row[0].bytes == signed_decimal(number)
     and row[1] == mother.name
     and row[2] == father.name
     and row[3] == "{first_day(season, cross)}"
     and row[4] == "{earlier(mother.flowering.last, father.flowering.last)}"
-    and (not with_status or row[7] == status_word(season, cross))
+    and (not season.has_record or row[7] == status_word(season, cross))
 }
 
 // The days that --min-days asks for are those that a new cross's row shows, from From to To.

@@ -2,7 +2,7 @@ import ./fixtures { Sketch, cross, every_list, plant, season_of }
 
 test "a pair just under the limit isn't printed as the limit" {
   season = season_of([plant("A", 7.001), plant("B", 7)], 1, [(0, 1, 0.249999)])
-  expect crossing_row(3, season, cross(0, 1), with_status: false)
+  expect crossing_row(3, season, cross(0, 1))
     == ["3", "A", "B", "2027-03-01", "2027-03-31", "7.001", "0.2499"]
 }
 

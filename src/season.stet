@@ -25,6 +25,8 @@ pub data Season {
   // If this is none, no day has passed.
   today: Date? = none,
   record: Record = Record([]),
+  // Whether the breeders gave a record, even one with no rows.
+  has_record: Bool = false,
 } where is_symmetric(relatedness, plants.size)
 
 pub fn is_symmetric(rows: [List<Relatedness>], size: Int) -> Bool {
