@@ -1,5 +1,5 @@
 import ./fixtures {
-  PlantSketch, Sketch, day_in_march, every_list, march, mid_season, plant, random_sketch, season_of,
+  Sketch, cross, day_in_march, every_list, march, mid_season, plant, random_sketch, season_of,
   season_with_min_days, with_random_row,
 }
 import ./plants { Cross, Relatedness, Score }
@@ -224,24 +224,43 @@ test "a list that's over the overall limit doesn't get stuck short of the least 
     ],
     overall: 0.2,
   )
-  expect rank(season, by_exchanges(season, steps: 20_000)).1 == 5_625_000
+
+  // Every list is over the limit. P0×P5 with P2×P4 is nearly as good as this one, but has
+  // neither of its crosses, so no single exchange leads here.
+  least_related = [cross(0, 1), cross(4, 5)]
+  expect rank(season, least_related) == best_rank(season)
+  expect rank(season, by_exchanges(season, steps: 20_000)) == best_rank(season)
 }
 
 // A search of 20,000 steps misses this one, so it runs at full length.
 test "of two far-apart lists of the same quality, the less related one is found" {
-  season = Sketch {
-    plants: [
-      PlantSketch { score: 206, flowers: 29, first_day: 156, days: 196 },
-      PlantSketch { score: 198, flowers: 200, first_day: 82, days: 43 },
-      PlantSketch { score: 126, flowers: 4, first_day: 218, days: 45 },
-      PlantSketch { score: 19, flowers: 121, first_day: 167, days: 116 },
-      PlantSketch { score: 247, flowers: 38, first_day: 74, days: 209 },
-      PlantSketch { score: 209, flowers: 37, first_day: 97, days: 39 },
+  season = season_of(
+    [
+      plant("P0", 3, 2, march(2, 6)),
+      plant("P1", -1, 1, march(3, 4)),
+      plant("P2", -1, 1, march(4, 7)),
+      plant("P3", -0.5, 2, march(3, 5)),
+      plant("P4", 1, 3, march(5, 10)),
+      plant("P5", 0, 2, march(3, 6)),
     ],
-    related: [132, 119, 197, 171, 64, 192, 114, 225, 221, 26, 102, 156, 215, 185, 129],
-    crosses: 134,
-    overall: 28,
-  }.season()
+    5,
+    [
+      (2, 0, 0.3125),
+      (2, 1, 0.3125),
+      (3, 0, 0.1875),
+      (3, 1, 0.25),
+      (4, 1, 0.1875),
+      (4, 2, 0.3125),
+      (4, 3, 0.125),
+      (5, 2, 0.3125),
+      (5, 3, 0.3125),
+      (5, 4, 0.1875),
+    ],
+    overall: 0.4,
+  )
 
+  // The other list has P0×P5 and P2×P3 in place of the first two. P1 and P2 have the same score.
+  less_related = [cross(0, 3), cross(1, 5), cross(0, 4), cross(3, 4), cross(4, 5)]
+  expect rank(season, less_related) == best_rank(season)
   expect rank(season, by_exchanges(season, annealing_steps)) == best_rank(season)
 }
