@@ -1,189 +1,180 @@
 #!/usr/bin/env python3
 """Runs the built program on made-up seasons, and checks what it prints against the input files."""
-import csv
 import os
 import random
-import subprocess
 import sys
 from collections import Counter
-from datetime import date
-from functools import cache
+from dataclasses import replace
 
 sys.dont_write_bytecode = True
+from model import Model, pair_of, parents_in
 from most_crosses import most_crosses
 from nursery import plants_csv
+from program import RecordRow, Season, run
 
 
-def run(text, crosses, overall_limit, pair_limit=None, record=(), today="", min_days=None):
-    with open("plants.csv", "w") as file:
-        file.write(text)
-    options = ["--crosses", str(crosses), "--overall-limit", str(overall_limit)]
-    if pair_limit is not None:
-        options += ["--pair-limit", str(pair_limit)]
-    if record:
-        with open("record.csv", "w") as file:
-            csv.writer(file).writerows([("mother", "father", "status"), *record])
-        options += ["--record", "record.csv"]
-    if today:
-        options += ["--today", today]
-    if min_days is not None:
-        options += ["--min-days", str(min_days)]
-    return subprocess.run(
-        [os.environ["PROGRAM"], "plants.csv", *options], capture_output=True, text=True, timeout=120
-    )
+def check(season, exit_code):
+    """Runs the season, checks all that's said about the new list, and returns the run."""
+    result = run(season)
+    assert result.exit_code == exit_code, result
+
+    model, rows = Model(season), result.rows()
+    for row in rows:
+        check_pair(model, row)
+        check_cells(model, row)
+    check_whole_list(model, rows)
+    check_order(model, rows)
+    check_figures_and_warnings(model, result)
+    return result
 
 
-def check(
-    text, crosses, overall_limit, exit_code, pair_limit=None, record=(), today="", min_days=None
-):
-    result = run(text, crosses, overall_limit, pair_limit, record, today, min_days)
-    assert result.returncode == exit_code, result
-    plants = {row["name"]: row for row in csv.DictReader(text.splitlines())}
-    age = {name: at for at, name in enumerate(plants)}
+def check_pair(model, row):
+    mother, father = row.mother, row.father
+    assert mother != father and model.related(mother, father) < model.pair_limit
+    if pair_of(row) in model.fixed:
+        assert (mother, father, row.status) == model.fixed[pair_of(row)]
+    else:
+        assert row.status == ("new" if model.season.record else None)
+        assert model.may_choose(mother, father)
 
-    @cache
-    def related(a, b):
-        if not a or not b:
-            return 0
-        if age[a] < age[b]:
-            return related(b, a)
-        mother, father = plants[a]["mother"], plants[a]["father"]
-        if a == b:
-            return 1 + related(mother, father) / 2
-        return (related(mother, b) + related(father, b)) / 2
+        # The mother starts later, or else has the higher score.
+        ranks = [(model.first_flower(name), model.score(name)) for name in (mother, father)]
+        assert ranks[0] >= ranks[1]
 
-    limit = 0.25 if pair_limit is None else pair_limit
-    days_needed = 1 if min_days is None else min_days
 
-    barred = {frozenset(row[:2]) for row in record if row[2] == "barred"}
-    fixed = {}
-    for status in ("made", "wanted"):
-        for row in record:
-            if row[2] == status:
-                fixed.setdefault(frozenset(row[:2]), row)
+def check_cells(model, row):
+    mother, father = row.mother, row.father
+    days = model.shared_days if row.status == "made" else model.days_left
+    assert (row.first, row.last) == days(mother, father) and row.first <= row.last
+    assert abs((model.score(mother) + model.score(father)) / 2 - float(row.quality)) < 0.000501
+    assert 0 <= model.related(mother, father) - float(row.relatedness) < 1e-4
 
-    flowers = Counter({name: int(row["flowers"]) for name, row in plants.items() if row["flowers"]})
-    flowers.subtract(name for row in record if row[2] in ("made", "failed") for name in row[:2])
-    flowers.subtract(name for row in fixed.values() if row[2] == "wanted" for name in row[:2])
 
-    def may_cross(a, b):
-        if frozenset((a, b)) in barred or frozenset((a, b)) in fixed:
-            return False
-        first = max(plants[a]["first_flower"], plants[b]["first_flower"], today)
-        last = min(plants[a]["last_flower"], plants[b]["last_flower"])
-        days = (date.fromisoformat(last) - date.fromisoformat(first)).days + 1
-        return a != b and days >= days_needed and related(a, b) < limit
+def check_whole_list(model, rows):
+    assert Counter(parents_in(rows)) <= model.flowers()
+    assert len({pair_of(row) for row in rows}) == len(rows) <= model.season.crosses
 
-    listing, comparison = result.stdout.split("\n\n")
-    rows = [line.split() for line in listing.splitlines()[2:]]
-    for _, mother, father, first, last, quality, shown, *status in rows:
-        scores = [float(plants[name]["score"]) for name in (mother, father)]
-        assert abs(sum(scores) / 2 - float(quality)) < 0.000501
-        starts = [plants[name]["first_flower"] for name in (mother, father)]
-        if frozenset((mother, father)) in fixed:
-            assert (mother, father, *status) == fixed[frozenset((mother, father))]
-        else:
-            assert status == (["new"] if record else []) and may_cross(mother, father)
-            assert (starts[0], scores[0]) >= (starts[1], scores[1])
-        assert first == (max(starts) if status == ["made"] else max(*starts, today))
-        assert last == min(plants[name]["last_flower"] for name in (mother, father))
-        assert first <= last and mother != father
-        assert 0 <= related(mother, father) - float(shown) < 1e-4
-        assert related(mother, father) < limit
+    new_rows = [row for row in rows if pair_of(row) not in model.fixed]
+    assert len(rows) == len(model.fixed) + len(new_rows)
+    assert Counter(parents_in(new_rows)) <= model.free_flowers()
 
-    parents = [name for row in rows for name in row[1:3]]
-    assert all(uses <= int(plants[name]["flowers"]) for name, uses in Counter(parents).items())
-    assert len({frozenset(row[1:3]) for row in rows}) == len(rows) <= crosses
+    # The warning says that there was no room for more.
+    if len(rows) < model.season.crosses:
+        assert len(new_rows) == most_crosses(model.free_flowers(), model.may_choose)
 
-    new_rows = [row for row in rows if frozenset(row[1:3]) not in fixed]
-    assert len(rows) == len(fixed) + len(new_rows)
-    assert Counter(name for row in new_rows for name in row[1:3]) <= flowers
 
+def check_order(model, rows):
     def place(row):
-        ranks = [(-float(plants[name]["score"]), name) for name in row[1:3]]
-        return row[-1] != "made", row[3], ranks
+        ranks = [(-model.score(name), name) for name in (row.mother, row.father)]
+        return row.status != "made", row.first, ranks
 
     assert rows == sorted(rows, key=place)
 
-    # The warning says that there was no room for more.
-    if len(rows) < crosses:
-        assert len(new_rows) == most_crosses(flowers, may_cross)
 
-    new = {line.rsplit(None, 2)[0]: line.split()[-1] for line in comparison.splitlines()}
-    quality = sum(float(plants[name]["score"]) for name in parents) / len(parents)
-    overall = sum(related(a, b) for a in parents for b in parents) / len(parents) ** 2
-    assert abs(quality - float(new["Expected quality"])) < 0.000501
-    assert 0 <= overall - float(new["Overall relatedness"]) < 0.000101
-    assert ("crosses wanted" in result.stderr) == (len(rows) < crosses)
-    assert ("--min-days" in result.stderr) == (len(rows) < crosses and days_needed > 1)
-    assert ("overall limit" in result.stderr) == (overall >= overall_limit)
-    return result.stdout
+def check_figures_and_warnings(model, result):
+    parents = parents_in(result.rows())
+    quality = sum(model.score(name) for name in parents) / len(parents)
+    overall = sum(model.related(a, b) for a in parents for b in parents) / len(parents) ** 2
+    assert abs(quality - result.figure("Expected quality")) < 0.000501
+    assert 0 <= overall - result.figure("Overall relatedness") < 0.000101
+
+    is_short = len(result.rows()) < model.season.crosses
+    assert ("crosses wanted" in result.stderr) == is_short
+    assert ("--min-days" in result.stderr) == (is_short and model.min_days > 1)
+    assert ("overall limit" in result.stderr) == (overall >= model.season.overall_limit)
 
 
-def work_from(printed, today, rng):
-    """Returns the rows that breeders who follow a printed list have recorded by today."""
-    record = []
-    for line in printed.split("\n\n")[0].splitlines()[2:]:
-        _, mother, father, first, *_, status = line.split()
-        if status == "made":
+def move_on(season, result, today, rng):
+    """Returns the season as it stands today, if the breeders have followed the run's list."""
+    record = list(season.record)
+    for row in result.rows():
+        if row.status == "made":
             continue
-        if status == "wanted":
-            statuses = ["made"] if first < today else ["wanted"]
+        if row.status == "wanted":
+            statuses = ["made"] if row.first < today else ["wanted"]
         else:
-            statuses = ["made", "made", "failed"] if first < today else ["wanted", "barred"]
-        record.append((*rng.sample([mother, father], 2), rng.choice(statuses)))
-    return record
+            statuses = ["made", "made", "failed"] if row.first < today else ["wanted", "barred"]
+        record.append(RecordRow(*rng.sample([row.mother, row.father], 2), rng.choice(statuses)))
+    return replace(season, record=tuple(record), today=today)
 
 
-small = plants_csv(1, founders=12, generations=2, per_generation=24, candidates=48)
-printed = check(small, 36, 0.25, exit_code=0)
-check(small, 36, 0.12, exit_code=1)
-check(small, 2**56, 0.5, exit_code=1)
+def small_plants(seed):
+    return plants_csv(seed, founders=12, generations=2, per_generation=24, candidates=48)
 
-# Without first cousins, only 32 crosses can be made.
-check(small, 32, 0.25, exit_code=0, pair_limit=0.125)
-check(small, 33, 0.25, exit_code=1, pair_limit=0.125)
-assert check(small, 36, 0.25, exit_code=0, pair_limit=0.6) != printed
 
-# These run out of flowers or partners.
-for seed in range(2, 6):
-    text = plants_csv(seed, founders=12, generations=2, per_generation=24, candidates=48)
-    check(text, 999, 0.25, exit_code=1, pair_limit=0.125)
+SMALL = Season(small_plants(1), crosses=36, overall_limit=0.25)
 
-# A season is replanned every few days. One has flowers to spare, and the other runs out.
-rng = random.Random(1)
-for crosses, exit_code in ((24, 0), (999, 1)):
-    record, latest = [], check(small, crosses, 0.3, exit_code)
-    for today in ("2027-03-08", "2027-03-13", "2027-03-18", "2027-03-23"):
-        record += work_from(latest, today, rng)
-        latest = check(small, crosses, 0.3, exit_code, record=record, today=today)
 
-check(small, 999, 0.25, exit_code=1, today="2027-03-25")
+def test_a_full_list_and_those_that_fall_short():
+    check(SMALL, exit_code=0)
+    check(replace(SMALL, overall_limit=0.12), exit_code=1)
+    check(replace(SMALL, crosses=2**56, overall_limit=0.5), exit_code=1)
+    check(replace(SMALL, crosses=999, today="2027-03-25"), exit_code=1)
 
-# A minimum of days may leave a full list, a short one or none.
-assert check(small, 36, 0.25, exit_code=0, min_days=1) == printed
-assert check(small, 36, 0.25, exit_code=0, min_days=3) != printed
-check(small, 999, 0.25, exit_code=1, min_days=10)
-empty = run(small, 36, 0.25, min_days=10**30)
-assert empty.returncode == 1 and empty.stdout.startswith("Crossing list\nNo crosses.\n"), empty
-assert "--min-days" in empty.stderr
 
-# Made and wanted crosses stay, though some of these have fewer than 7 days.
-record = work_from(printed, "2027-03-13", random.Random(2))
-check(small, 999, 0.3, exit_code=1, record=record, today="2027-03-13", min_days=7)
+def test_the_pair_limit():
+    # Without first cousins, only 32 crosses can be made.
+    check(replace(SMALL, crosses=32, pair_limit=0.125), exit_code=0)
+    check(replace(SMALL, crosses=33, pair_limit=0.125), exit_code=1)
+    assert check(replace(SMALL, pair_limit=0.6), exit_code=0).stdout != run(SMALL).stdout
 
-# The order of the rows makes no difference.
-header, *lines = small.splitlines()
-assert run("\n".join([header, *reversed(lines)]), 36, 0.25).stdout == printed
 
-# A short list that couldn't be printed doesn't pass for one that was.
-reader, writer = os.pipe()
-os.close(reader)
-command = [os.environ["PROGRAM"], "plants.csv", "--crosses", "99"]
-lost = subprocess.run(command, stdout=writer, stderr=subprocess.PIPE, text=True, timeout=120)
-assert lost.returncode == 3 and lost.stderr.startswith("crosses: output was lost"), lost
+def test_seasons_that_run_out_of_flowers_or_partners():
+    for seed in range(2, 6):
+        check(Season(small_plants(seed), 999, overall_limit=0.25, pair_limit=0.125), exit_code=1)
 
-large = plants_csv(1, founders=40, generations=5, per_generation=600, candidates=1000)
-record = work_from(check(large, 60, 0.12, exit_code=0), "2027-03-20", rng)
-check(large, 60, 0.12, exit_code=0, record=record, today="2027-03-20")
-check(large, 60, 0.12, exit_code=0, record=record, today="2027-03-20", min_days=7)
+
+def test_replanning_every_few_days():
+    rng = random.Random(1)
+
+    # The first has flowers to spare, and the second runs out.
+    for crosses, exit_code in ((24, 0), (999, 1)):
+        season = replace(SMALL, crosses=crosses, overall_limit=0.3)
+        latest = check(season, exit_code)
+        for today in ("2027-03-08", "2027-03-13", "2027-03-18", "2027-03-23"):
+            season = move_on(season, latest, today, rng)
+            latest = check(season, exit_code)
+
+
+def test_min_days_may_leave_a_full_list_a_short_one_or_none():
+    usual = run(SMALL).stdout
+    assert check(replace(SMALL, min_days=1), exit_code=0).stdout == usual
+    assert check(replace(SMALL, min_days=3), exit_code=0).stdout != usual
+    check(replace(SMALL, crosses=999, min_days=10), exit_code=1)
+
+    empty = run(replace(SMALL, min_days=10**30))
+    assert empty.exit_code == 1 and empty.stdout.startswith("Crossing list\nNo crosses.\n"), empty
+    assert "--min-days" in empty.stderr
+
+
+def test_made_and_wanted_crosses_stay_with_too_few_days():
+    # Some of this record's crosses have fewer than 7 days.
+    season = move_on(SMALL, run(SMALL), "2027-03-13", random.Random(2))
+    check(replace(season, crosses=999, overall_limit=0.3, min_days=7), exit_code=1)
+
+
+def test_the_order_of_the_rows_makes_no_difference():
+    header, *lines = SMALL.plants_csv.splitlines()
+    backward = replace(SMALL, plants_csv="\n".join([header, *reversed(lines)]))
+    assert run(backward).stdout == check(SMALL, exit_code=0).stdout
+
+
+def test_a_short_list_that_was_lost_does_not_pass_for_one_that_was_printed():
+    reader, writer = os.pipe()
+    os.close(reader)
+    lost = run(Season(SMALL.plants_csv, crosses=99), stdout=writer)
+    os.close(writer)
+    assert lost.exit_code == 3 and lost.stderr.startswith("crosses: output was lost"), lost
+
+
+def test_1000_candidates():
+    plants = plants_csv(1, founders=40, generations=5, per_generation=600, candidates=1000)
+    season = Season(plants, crosses=60, overall_limit=0.12)
+    later = move_on(season, check(season, exit_code=0), "2027-03-20", random.Random(3))
+    check(later, exit_code=0)
+    check(replace(later, min_days=7), exit_code=0)
+
+
+for name, test in list(globals().items()):
+    if name.startswith("test_"):
+        test()
