@@ -1,12 +1,18 @@
 # crosses
 
-Chooses a season's strawberry crosses for fruit quality while limiting shared ancestry, and compares
-the list with the one that the old Python module would make. Relatedness and the old list come from
-python/oldcross.py. **That file is a stand-in, since the real module wasn't supplied.** To use the
-real one, list it in requirements.txt and call it from src/old_module.py.
+This program helps strawberry breeders choose a season's crosses. It reads a file of plants, and
+prints a list of pairs that aims for the best fruit quality while limiting shared ancestry. It pairs
+only plants that flower together and have flowers to spare. It also compares its list with the one
+that the breeders' old Python module would make.
 
-Build it with `stet build`, which needs Python 3.11 or later and a C compiler. Keep tmp/main.foreign
-beside the program. examples/plants.csv has made-up plants to try:
+**The old module here is a stand-in, since the real one wasn't supplied.** Both relatedness and the
+"Old list" column come from python/oldcross.py, and the output doesn't say so. To use the real
+module, list it in requirements.txt and call it from src/old_module.py.
+
+## Choosing a season's crosses
+Build the program with `stet build`, which needs Python 3.11 or later and a C compiler. That writes
+tmp/main and tmp/main.foreign, which have to stay together. Then give it a plants file, such as the
+made-up examples/plants.csv:
 
     $ tmp/main examples/plants.csv --crosses 8 --overall-limit 0.3
     Crossing list
@@ -29,15 +35,17 @@ beside the program. examples/plants.csv has made-up plants to try:
     Pairs never in flower together         2         0
     Plants short of flowers                0         0
 
+From and To are the first and last days on which the cross can be made.
+
 The old list often shows higher quality, because it counts crosses that can't be made, and because
 it stops early, which leaves its own overall relatedness above the limit.
 
 | Option | Default | Meaning |
 |-|-|-|
-| `--crosses` | 24 | How many crosses to make in the whole season. |
+| `--crosses` | 24 | The program aims for this many crosses in the whole season. |
 | `--pair-limit` | 0.25 | Two paired plants are less related than this. The default rules out half siblings. |
 | `--overall-limit` | 0.25 | The list's overall relatedness should be under this. |
-| `--record` | none | A CSV file of the crosses that are made, failed, wanted or barred. |
+| `--record` | none | This CSV file has the crosses that are made, failed, wanted or barred. |
 | `--today` | none | No cross that's still to be made is dated before this day, written like 2027-03-16. |
 | `--min-days` | 1 | The program chooses no cross with fewer days than this. It's a whole number, 1 or more. |
 
@@ -47,12 +55,20 @@ An option that's given more than once is refused, even with the same value.
 with inbreeding. *Overall relatedness* is its mean between any two of the list's parents, counting a
 plant once for each of its crosses. *Quality* is the mean of the parents' scores.
 
-It exits with 0 for a full list under both limits. It exits with 1, after the list and a warning, if
-it found too few crosses or couldn't get under the overall limit. 2 is a mistake in the input or the
-options, and 3 is lost output or an impossible answer from Python.
+| Exit code | Meaning |
+|-|-|
+| 0 | The list is full, and is under both limits. |
+| 1 | The list is printed with a warning, because it's short or isn't under the overall limit. |
+| 2 | There's a mistake in a file or an option, so no list is printed. |
+| 3 | The output was lost, or Python gave an impossible answer. |
+| 101 | The Python process was lost, as it may be when memory runs out. No list is printed. |
+
+A few dozen crosses from 1,000 candidates take a few seconds, and from 4,000 up to half a minute,
+even if the overall limit can't be reached. A very large file needs much memory, such as about
+2.7 GB for 4,000 candidates.
 
 ## The plants file
-It's UTF-8 CSV with these columns, in any order. Other columns are ignored.
+The file is UTF-8 CSV with these columns, in any order. Other columns are ignored.
 
     name,mother,father,score,first_flower,last_flower,flowers
     Founder-2,,,,,,
@@ -60,7 +76,8 @@ It's UTF-8 CSV with these columns, in any order. Other columns are ignored.
     G1-01,Founder-2,Founder-4,5.23,2027-03-19,2027-04-03,2
 
 Every parent needs its own row. Leave an unknown parent empty. An ancestor that isn't a candidate
-leaves the last three columns empty. `flowers` is how many crosses a plant can take part in.
+leaves the last three columns empty. `flowers` is how many crosses a plant can take part in, as
+mother or as father.
 
 To catch a wrong year, the program takes every candidate's `first_flower` and `last_flower`, even if
 it has 0 flowers, and `--today` if it's given. If the latest is 365 days or more after the earliest,
@@ -164,82 +181,50 @@ and the list is short, the warning names `--min-days`. The old list ignores the 
 **A made or wanted cross is listed however few days it has,** with no warning. To drop a wanted one,
 take its row out of the record.
 
-## How it chooses
-It starts with any made and wanted crosses, and takes the best others that fit. If those are too
-few, it finds the longest list that the rules allow, by a maximum matching. Then it exchanges single
-parents, whole pairs, and partners between two of the crosses that it chose, by simulated annealing.
-With up to six candidates, it also tries every possible list.
+## Which list it chooses
+It wants the most crosses first, up to `--crosses`. Next it wants to be under the overall limit, or
+as near to it as it can. After that come the highest quality, the lowest overall relatedness, and
+last the least related pairs. So it prints a full list that's over the overall limit, with a
+warning, sooner than a shorter one that's under it.
 
-A few dozen crosses from 1,000 candidates take about two seconds, and from 4,000 up to half a
-minute, even if the overall limit can't be reached.
+With up to six candidates, counting any with 0 flowers, it tries every possible list. **With seven
+or more, the list may not be the best one,** since the program improves it by exchanging parents and
+pairs. If the warning then calls a list "the closest" to the overall limit, that's the closest that
+was found, and there may be one under the limit.
 
 ## What's proved
-The proofs start from the options, the plants and the record's rows as they were read, and from
-Python's relatedness figures, rounded down to six decimal places. So a list that's less than a
-millionth over the overall limit can count as under it. The proofs are about runs that finish, and
-don't rule out a crash.
+The proofs start from the options and files as they were read, and from Python's relatedness
+figures, rounded down to six decimal places. So a list that's less than a millionth over the overall
+limit can count as under it. The proofs are about runs that finish, and don't rule out a crash.
 
-No list is printed if the season's dates are 365 days or more apart, and the record isn't read.
-Dates that are closer than that are never refused as too far apart.
-
-In the new list, under the limits on the command line:
 - Paired plants are two different plants, flower together, and are under the pair limit.
-- No plant is in more crosses than it has flowers.
-- No cross is there twice, even with mother and father reversed.
-- There are no more crosses than were asked for.
-- Every made or wanted cross is there exactly once.
-- A cross that's still to be made isn't barred, and has a shared day on or after `--today`.
-- A cross that isn't made or wanted has at least `--min-days` days from its From to its To.
-- A plant's made rows, failed rows and crosses still to be made add up to no more than its flowers.
+- No plant is used more often than its flowers allow, counting its made and failed rows.
+- No cross is listed twice, even with mother and father reversed, and there are no more crosses than
+  were asked for.
+- Every made or wanted cross is listed exactly once. A cross that's still to be made isn't barred or
+  dated before `--today`, and `--min-days` rules out exactly the new crosses with too few days.
+- With up to six candidates, no list that keeps those rules is better, apart from the last
+  tie-break on least related pairs.
+- The table has one row for each cross, with the right parents, days and status. The made crosses
+  come first, and each group is in order of From.
+- A printed list comes with a warning and exit code 1 exactly when it's short or isn't under the
+  overall limit.
+- The old list is asked for with the same number of crosses and the same limits. Each list's quality
+  and overall relatedness are worked out as defined above.
+- Dates are refused as too far apart exactly when they're 365 days or more apart. A record whose
+  rows can be read is refused exactly when even a list of just its made and wanted crosses would
+  break a rule above.
 
-With up to six candidates, no list that keeps those rules is better. The better list has more
-crosses, then is under the overall limit or nearer to it, then has the higher quality, and then the
-lower overall relatedness.
+## What's only tested
+- Reading the options and the files is only tested. That includes which names are one plant,
+  refusing an option that's given twice, and which line, plant or date a refusal names.
+- So are Python's relatedness figures and its old list. Every run does check that the figures are
+  complete, symmetric and in range, and that the old list names only plants that exist.
+- So are the page's layout and rounding, a row's quality and relatedness, which parent is the
+  mother, the order of rows with the same From, and the comparison's columns and counts.
+- With seven or more candidates, it's only tested that a list is short only when there's no room for
+  more, and that no single exchange would improve it.
+- The preference for least related pairs is only tested, as is the time that a tight limit takes.
 
-Once a record's rows are read, it's refused exactly when a list of just its made and wanted crosses
-would break one of those rules. `--min-days` makes no difference to that.
-
-In what's printed:
-- The crossing list has one row for each of those crosses and no other. The made ones come first,
-  and each group is in order of its From. A row has its parents' names, its status if there's a
-  record, and exactly the days on which both are in flower, less those before `--today` if it's
-  still to be made. The proof stops at the table's cells, which a library lines up.
-- Once the list is printed, the warning and exit code 1 come exactly when it's short, or its overall
-  relatedness is at or over the limit. The warning has a sentence for each of those that applies,
-  and names `--min-days` if that's over 1 and the list is short. Otherwise the exit code is 0, with
-  no warning. The proof stops where the warning is handed over to be logged.
-
-In the comparison:
-- The old list is asked for with the same number of crosses and the same two limits. The proof stops
-  where they're handed to Python.
-- A list's quality and overall relatedness are worked out as defined above, to six decimal places.
-  Rounding them for printing, and putting them in the right column, is only tested.
-
-In the search, which improves a first list by exchanging crosses:
-- An exchange changes only the crosses that it's meant to. It's turned down only if it would break a
-  rule above or take out a made or wanted cross, and then no cross changes.
-- `--min-days` never rules out a pair that has that many days or more, and `--min-days 1` rules out
-  no pair that has a day left.
-- The quality and relatedness that the search judges a list by are always that list's own.
-- No stage of exchanges leaves the list shorter than it was, or worse by the search's own ranking.
-
-**Checked on every run:** Python's relatedness table is the right size, symmetric and in range, and
-the old list names only plants that exist.
-
-**Only tested:**
-- Reading the options and the files. That includes which names are one plant, finding a parent's
-  row, and refusing two rows for one plant or an option that's given twice.
-- Which line, plant, date or option a refusal names.
-- Python's relatedness values and old list, and that the old list ignores `--record`, `--today` and
-  `--min-days`.
-- A row's quality and relatedness, which parent is the mother, the order of rows with the same From,
-  and the comparison's counts.
-- With seven or more candidates, that a list is short only when there's no room for more, and that
-  the search ranks lists as above, and stops only when no single exchange would improve the list.
-  That includes the estimate by which it passes over pairs that can't help.
-- That the least related pairs are preferred, among lists that are otherwise as good.
-- How long a run takes at a tight overall limit.
-
-**With seven or more candidates, the list may not be the best one.** Likewise, when the warning then
-calls a list "the closest" to the overall limit, that's the closest that was found, and there may be
-one under the limit.
+To check all of this, run `stet prove --thorough` and `stet test --thorough --scripts`. The tests of
+whole runs are in src/end_to_end/, by subject, and NOTES.md has the finer rules.
